@@ -1,0 +1,22 @@
+# Notes
+## Open questions
+- **Should the fit itself be held to a sum of one?** SPEC.md asks for a nonnegative fit, so the
+  solver's weights are free to sum to anything, and are scaled to proportions afterward. The
+  residual is that of the fit before scaling. A fit that's held to one would give somewhat different
+  proportions for a grab that fits badly.
+- **What if the end-member file is changed while the service runs, and the library then crashes?**
+  Rebuilding from it would change the proportions, so the rebuild is refused. Each grab is answered
+  as failed until the file is put back or the service is restarted.
+- **Should end members that can't be told apart be refused?** If one curve is a copy or a mix of
+  others, several sets of proportions fit equally well. The file is accepted, and the service gives
+  one of those sets, always the same one for the same grab.
+
+## Rules that must always hold
+1. A grab's proportions are whole parts per million, are never negative, and sum to exactly one
+   million.
+2. They're the solver's answer, rounded by largest remainder.
+3. The solver's answer is the nonnegative mix of end members that's closest to the grab.
+4. A grab whose bins aren't the end-member file's is refused by name, and never resampled.
+5. A residual is never below zero.
+6. A crash of the library doesn't stop the service, and no grab goes unanswered.
+7. After a crash, the same grab gets the same proportions.
