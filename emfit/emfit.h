@@ -1,0 +1,51 @@
+/* emfit: loads end-member curves from a file, and fits distributions to them.
+ *
+ * The file is plain text. Words are separated by spaces or tabs, and # starts a comment.
+ *
+ *     edges  2   8   63  250
+ *     mud      70  30  0
+ *     sand     0   10  90
+ *
+ * The first line has the edges of the bins, all rising or all falling. Each later line has an end
+ * member's name and its amount in each bin, in any unit.
+ *
+ * The library keeps no state of its own, so several threads may use one set at once.
+ */
+#ifndef EMFIT_H
+#define EMFIT_H
+
+#include <stddef.h>
+
+typedef enum {
+  EMFIT_OK,
+  EMFIT_NO_MEMORY,
+  EMFIT_UNREADABLE, /* errno says why. */
+  EMFIT_NOT_TEXT,
+  EMFIT_NO_EDGES,
+  EMFIT_BAD_EDGES,
+  EMFIT_BAD_NUMBER,
+  EMFIT_WRONG_COUNT,
+  EMFIT_BAD_AMOUNTS,
+  EMFIT_REPEATED_NAME,
+  EMFIT_NO_MEMBERS
+} emfit_status;
+
+typedef struct {
+  size_t bins;
+  size_t members;
+  double *edges;   /* There are bins + 1 of these. */
+  char **names;    /* One for each member. */
+  double **curves; /* One for each member, with a fraction for each bin. Each sums to one. */
+} emfit_set;
+
+/* Loads a file into *set. After a failure, *line is the line at fault, or 0 if there isn't one. */
+emfit_status emfit_load(const char *path, emfit_set **set, size_t *line);
+
+void emfit_free(emfit_set *set);
+
+/* Scales amounts in place to sum to one. Fails if one is negative or not finite, or all are 0. */
+emfit_status emfit_normalize(double *amounts, size_t count);
+
+const char *emfit_message(emfit_status status);
+
+#endif

@@ -1,0 +1,2 @@
+edges 1 2 3
+mud 1,5 2

@@ -1,0 +1,1 @@
+mud 1 2

@@ -1,0 +1,1 @@
+edges 1 2

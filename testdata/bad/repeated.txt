@@ -1,0 +1,4 @@
+edges 1 2 3
+mud 1 2
+
+mud 2 1

@@ -1,0 +1,2 @@
+edges 1 3 2
+mud 1 1
