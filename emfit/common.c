@@ -35,6 +35,8 @@ const char *emfit_message(emfit_status status) {
     case EMFIT_BAD_AMOUNTS: return "amounts can't be negative, or all zero";
     case EMFIT_REPEATED_NAME: return "the name is already in use";
     case EMFIT_NO_MEMBERS: return "the file has no end members";
+    case EMFIT_NO_OVERLAP: return "no end member has grains of these sizes";
+    case EMFIT_NOT_CONVERGED: return "the fit didn't converge";
   }
   return "unknown status";
 }

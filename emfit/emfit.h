@@ -27,7 +27,9 @@ typedef enum {
   EMFIT_WRONG_COUNT,
   EMFIT_BAD_AMOUNTS,
   EMFIT_REPEATED_NAME,
-  EMFIT_NO_MEMBERS
+  EMFIT_NO_MEMBERS,
+  EMFIT_NO_OVERLAP,
+  EMFIT_NOT_CONVERGED
 } emfit_status;
 
 typedef struct {
@@ -42,6 +44,12 @@ typedef struct {
 emfit_status emfit_load(const char *path, emfit_set **set, size_t *line);
 
 void emfit_free(emfit_set *set);
+
+/* Scales the amounts to sum to one, and finds the nonnegative weights whose mix of the curves is
+ * closest to them. Writes those weights, scaled to sum to one, to proportions, which needs room for
+ * each member. *residual is the Euclidean distance between the mix and the scaled amounts. */
+emfit_status emfit_fit(const emfit_set *set, const double *amounts, size_t count,
+                       double *proportions, double *residual);
 
 /* Scales amounts in place to sum to one. Fails if one is negative or not finite, or all are 0. */
 emfit_status emfit_normalize(double *amounts, size_t count);

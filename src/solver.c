@@ -1,6 +1,6 @@
 // Answers the port in solver.stet by calling the library in emfit/.
 // files: emfit
-// cc: -Iemfit emfit/common.c emfit/load.c -lm
+// cc: -Iemfit emfit/common.c emfit/fit.c emfit/load.c -lm
 #include <errno.h>
 #include <string.h>
 #include "emfit.h"
@@ -26,6 +26,17 @@ static Catalog solver_EndMembers_catalog(EndMembers *self) {
     stet_push(&catalog.names, stet_bytes(set->names[i], strlen(set->names[i])));
   }
   return catalog;
+}
+
+static StetOutcome solver_EndMembers_fit(EndMembers *self, F64Slice amounts,
+                                         StetOutcome ok(FitOrNone result)) {
+  const emfit_set *set = (const emfit_set *)self;
+  Fit fit = {.proportions = {stet_allocate(set->members * sizeof(double)), set->members}};
+  emfit_status status =
+      emfit_fit(set, amounts.data, amounts.size, fit.proportions.data, &fit.residual);
+  if (status == EMFIT_NO_OVERLAP) return ok((FitOrNone){.is_some = false});
+  if (status != EMFIT_OK) return stet_fail("%s", emfit_message(status));
+  return ok((FitOrNone){.is_some = true, .value = fit});
 }
 
 static void solver_free_EndMembers(EndMembers *self) { emfit_free((emfit_set *)self); }

@@ -9,7 +9,17 @@ pub foreign type EndMembers
 // What a set holds, apart from its curves. The names are bytes, since the file may not be UTF-8.
 pub data Catalog { names: List<List<u8>>, edges: List<F64> }
 
+// There's a proportion for each end member, in the catalog's order.
+pub data Fit { proportions: List<F64>, residual: F64 }
+
 pub port Solver {
   EndMembers.load(file: grants.Readable) -> EndMembers fails glue.LibraryError
   EndMembers.catalog(self) readonly -> Catalog
+
+  // The answer is none if the best fit uses no end member at all, and so has no proportions.
+  // A fit takes microseconds, so the time limit only matters if the library hangs.
+  EndMembers.fit(self, amounts: [F64]) readonly within 1m -> ok(Fit?) | failed(glue.LibraryError)
+    guarded claim if result is :ok(some(fit)) { fit.proportions.all(part => 0.0 <= part <= 1.0) }
+    guarded claim if result is :ok(some(fit)) { (fit.proportions.sum() - 1.0).abs() <= 1e-9 }
+    guarded claim if result is :ok(some(fit)) { 0.0 <= fit.residual < F64.infinity() }
 }

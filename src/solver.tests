@@ -45,3 +45,64 @@ test "a folder is refused" {
     message: "Is a directory",
   }
 }
+
+fn shelf() -> EndMembers { EndMembers.load(grants.readable("testdata/shelf.txt")) }
+
+fn fit_to_shelf(amounts: [F64]) -> Fit {
+  :ok(some(fit)) = shelf().fit(amounts) else panic("there's no fit")
+  fit
+}
+
+fn is_near(xs: [F64], ys: [F64]) -> Bool {
+  xs.size == ys.size and List.filled_by(xs.size, i => (xs[i] - ys[i]).abs()).all(gap => gap < 1e-12)
+}
+
+test "an exact mix is recovered, in any unit" {
+  unit = each(1.0, 1e-300, 5e306)
+  fit = fit_to_shelf([11.5, 14.5, 20.5, 16.0, 25.0, 12.5].map(amount => amount * unit))
+  expect is_near(fit.proportions, [0.2, 0.3, 0.5]) and fit.residual < 1e-12
+}
+
+test "an end member that an unconstrained fit would subtract is left out" {
+  fit = fit_to_shelf([1.0, 0.0, 0.0, 0.0, 0.0, 0.0])
+  expect fit.proportions == [1.0, 0.0, 0.0]
+
+  // The mud curve's square is 0.395, and its overlap with the grab is 0.5.
+  expect is_near([fit.residual], [(1.0 - 0.25 / 0.395).sqrt()])
+}
+
+test "a grab that shares no bin with any end member has no fit" {
+  members = EndMembers.load(grants.readable("testdata/gap.txt"))
+  expect members.fit([0.0, 1.0, 0.0]) is :ok(none)
+}
+
+test "the library checks the amounts itself" {
+  members = shelf()
+  expect members.fit([1.0]) is :failed(_)
+  expect members.fit([each(0.0, -1.0, F64.infinity()), 0.0, 0.0, 0.0, 0.0, 0.0]) is :failed(_)
+}
+
+const shelf_curves = [
+  [0.5, 0.35, 0.15, 0.0, 0.0, 0.0],
+  [0.05, 0.25, 0.5, 0.2, 0.0, 0.0],
+  [0.0, 0.0, 0.05, 0.2, 0.5, 0.25],
+]
+
+fn dot(xs: [F64], ys: [F64]) -> F64 { List.filled_by(xs.size, i => xs[i] * ys[i]).sum() }
+
+// These are the Karush-Kuhn-Tucker conditions, which only the best fit meets.
+test "no change to a weight would improve the fit" (counts: [u8; 6]) {
+  total = counts.sum(count => F64(count))
+  if total == 0.0 { return }
+  grab = counts.map(count => F64(count) / total)
+  fit = fit_to_shelf(counts.map(count => F64(count)))
+
+  mix = List.filled_by(6, bin => dot(fit.proportions, shelf_curves.map(curve => curve[bin])))
+  scale = dot(mix, grab) / dot(mix, mix)
+  misses = List.filled_by(6, bin => grab[bin] - scale * mix[bin])
+  expect is_near([fit.residual], [dot(misses, misses).sqrt()])
+  for i, curve in shelf_curves {
+    slope = dot(curve, misses)
+    expect if fit.proportions[i] > 0.0 { slope.abs() < 1e-12 } else { slope < 1e-12 }
+  }
+}

@@ -1,0 +1,206 @@
+/* Nonnegative least squares, by Lawson and Hanson's active-set method.
+ *
+ * The curves are the columns of a matrix, with the distribution as one more column. Members join
+ * and leave the mix one at a time, and the rows are rotated so that the columns of those in the mix
+ * stay upper triangular. Rotations keep lengths, so the best weights don't change.
+ */
+#include <float.h>
+#include <math.h>
+#include <stdlib.h>
+
+#include "emfit.h"
+
+/* The method usually takes about one step for each member. Only rounding could make it cycle. */
+#define STEPS_PER_MEMBER 100
+
+typedef struct {
+  size_t bins, members;
+  double *cells;   /* Row by row. Each row has a cell for each member, and then the target's. */
+  size_t *order;   /* The members, beginning with those in the mix. */
+  size_t in_mix;   /* How many are in the mix. Member order[i] has its diagonal in row i. */
+  double *weights; /* By member. They're never negative, and are 0 outside the mix. */
+  double *trial;   /* By position in order. The mix's best weights, whatever their signs. */
+  double noise;    /* A length up to this may be only rounding. No column is longer than 1. */
+} workspace;
+
+#define CELL(w, row, column) ((w)->cells[(row) * ((w)->members + 1) + (column)])
+#define TARGET(w, row) CELL(w, row, (w)->members)
+
+/* Rotates two rows so that the lower has a zero in this column. */
+static void eliminate(workspace *w, size_t upper, size_t lower, size_t column) {
+  double a = CELL(w, upper, column), b = CELL(w, lower, column), length, cosine, sine;
+  size_t j;
+
+  /* A smaller number has too few digits to give an accurate rotation, and counts for nothing. */
+  if (fabs(b) >= DBL_MIN) {
+    length = hypot(a, b);
+    cosine = a / length;
+    sine = b / length;
+    for (j = 0; j <= w->members; j++) {
+      a = CELL(w, upper, j);
+      b = CELL(w, lower, j);
+      CELL(w, upper, j) = cosine * a + sine * b;
+      CELL(w, lower, j) = cosine * b - sine * a;
+    }
+  }
+  CELL(w, lower, column) = 0;
+}
+
+/* Returns how much of what the mix leaves unexplained this member would explain. */
+static double gain_from(const workspace *w, size_t member) {
+  double squares = 0, overlap = 0, length;
+  size_t row;
+
+  for (row = w->in_mix; row < w->bins; row++) {
+    squares += CELL(w, row, member) * CELL(w, row, member);
+    overlap += CELL(w, row, member) * TARGET(w, row);
+  }
+  length = sqrt(squares);
+  return length > w->noise ? overlap / length : 0; /* The mix can already make a shorter one. */
+}
+
+/* Adds the member that helps most. Returns 0 if none helps, which means that the fit is done. */
+static int add_best_member(workspace *w) {
+  double best_gain = w->noise;
+  size_t best = w->members, member, i;
+
+  for (i = w->in_mix; i < w->members; i++) {
+    double gain = gain_from(w, w->order[i]);
+    if (gain > best_gain) {
+      best_gain = gain;
+      best = i;
+    }
+  }
+  if (best == w->members) return 0;
+
+  member = w->order[best];
+  w->order[best] = w->order[w->in_mix];
+  w->order[w->in_mix] = member;
+  for (i = w->in_mix + 1; i < w->bins; i++) eliminate(w, w->in_mix, i, member);
+  w->in_mix++;
+  return 1;
+}
+
+static void drop_member(workspace *w, size_t position) {
+  size_t member = w->order[position], i;
+
+  w->weights[member] = 0;
+  w->in_mix--;
+  for (i = position; i < w->in_mix; i++) {
+    w->order[i] = w->order[i + 1];
+    eliminate(w, i, i + 1, w->order[i]);
+  }
+  w->order[w->in_mix] = member;
+}
+
+static void solve_triangle(workspace *w) {
+  size_t i, j;
+
+  for (i = w->in_mix; i-- > 0;) {
+    double rest = TARGET(w, i);
+    for (j = i + 1; j < w->in_mix; j++) rest -= CELL(w, i, w->order[j]) * w->trial[j];
+    w->trial[i] = rest / CELL(w, i, w->order[i]);
+  }
+}
+
+/* Moves the weights toward the trial, until they reach it or one of them reaches zero. That member
+ * is then dropped. Returns whether one was. */
+static int move_toward_trial(workspace *w) {
+  double step = 1;
+  size_t blocker = w->in_mix, i;
+
+  for (i = 0; i < w->in_mix; i++) {
+    double weight = w->weights[w->order[i]], reach;
+    if (w->trial[i] >= 0) continue;
+    reach = weight / (weight - w->trial[i]);
+    if (reach <= step) {
+      step = reach;
+      blocker = i;
+    }
+  }
+
+  for (i = 0; i < w->in_mix; i++) {
+    double *weight = &w->weights[w->order[i]];
+    /* Two may reach zero together, and rounding could take the second just past it. */
+    *weight = fmax((1 - step) * *weight + step * w->trial[i], 0);
+  }
+  if (blocker == w->in_mix) return 0;
+
+  drop_member(w, blocker);
+  return 1;
+}
+
+static emfit_status find_weights(workspace *w) {
+  size_t steps = 0;
+
+  while (add_best_member(w)) {
+    if (++steps > STEPS_PER_MEMBER * w->members) return EMFIT_NOT_CONVERGED;
+    do solve_triangle(w);
+    while (move_toward_trial(w));
+  }
+  return w->in_mix > 0 ? EMFIT_OK : EMFIT_NO_OVERLAP;
+}
+
+static double residual_of(const emfit_set *set, const double *target, const double *weights) {
+  double squares = 0;
+  size_t bin, member;
+
+  for (bin = 0; bin < set->bins; bin++) {
+    double miss = target[bin];
+    for (member = 0; member < set->members; member++) {
+      miss -= weights[member] * set->curves[member][bin];
+    }
+    squares += miss * miss;
+  }
+  return sqrt(squares);
+}
+
+static void fill(workspace *w, const emfit_set *set, const double *target) {
+  size_t bin, member;
+
+  for (member = 0; member < w->members; member++) {
+    w->order[member] = member;
+    w->weights[member] = 0;
+    for (bin = 0; bin < w->bins; bin++) CELL(w, bin, member) = set->curves[member][bin];
+  }
+  for (bin = 0; bin < w->bins; bin++) TARGET(w, bin) = target[bin];
+}
+
+emfit_status emfit_fit(const emfit_set *set, const double *amounts, size_t count,
+                       double *proportions, double *residual) {
+  emfit_status status = EMFIT_NO_MEMORY;
+  double *target;
+  workspace w;
+  size_t bin;
+
+  if (count != set->bins) return EMFIT_WRONG_COUNT;
+
+  w.bins = set->bins;
+  w.members = set->members;
+  w.in_mix = 0;
+  w.noise = 4 * DBL_EPSILON * (double)(w.bins + w.members);
+  w.weights = proportions;
+  w.cells = calloc(w.bins, (w.members + 1) * sizeof *w.cells);
+  w.order = calloc(w.members, sizeof *w.order);
+  w.trial = calloc(w.members, sizeof *w.trial);
+  target = calloc(w.bins, sizeof *target);
+
+  if (w.cells && w.order && w.trial && target) {
+    for (bin = 0; bin < count; bin++) target[bin] = amounts[bin];
+    status = emfit_normalize(target, count);
+  }
+  if (status == EMFIT_OK) {
+    fill(&w, set, target);
+    status = find_weights(&w);
+  }
+  if (status == EMFIT_OK) {
+    *residual = residual_of(set, target, w.weights);
+    status = emfit_normalize(proportions, w.members);
+  }
+
+  free(w.cells);
+  free(w.order);
+  free(w.trial);
+  free(target);
+  return status;
+}
