@@ -1,0 +1,45 @@
+test "a grab is read, and a lab's other fields are skipped" {
+  expect Grab.read(`{"grab":"G1","depth":40,"edges":[1,2.0,4e0],"amounts":[0.5,3]}`)
+    == Grab { name: "G1", edges: [1.0, 2.0, 4.0], amounts: [0.5, 3.0] }
+}
+
+test "a line that isn't a grab is still named if it can be" {
+  amounts = each(`["a"]`, `[null]`, `[1e999]`, `["NaN"]`, `["Infinity"]`, `7`)
+  expect Grab.read(`{"grab":"G1","edges":[1,2],"amounts":` + amounts + "}") fails Unreadable {
+    name: some("G1"),
+    ..,
+  }
+}
+
+test "a grab needs a name" {
+  name = each("", `"grab":" ",`, `"grab":7,`)
+  expect Grab.read("\{" + name + `"edges":[1,2],"amounts":[1]}`) fails Unreadable { .. }
+}
+
+test "a line that isn't one JSON object with distinct fields is refused" {
+  line =
+    each(`G1,1,2`, `[]`, `{"grab":"G1"`, `{"grab":"G1","edges":[],"edges":[1,2],"amounts":[1]}`)
+  expect Grab.read(line) fails Unreadable { name: none, .. }
+}
+
+fn verdict(edges: [F64], amounts: [F64]) -> Text {
+  Grab { name: "G1", edges, amounts }.refusal([0.0, 2.0, 4.0])?.message() else "accepted"
+}
+
+test "the bins have to be exactly the file's" {
+  expect verdict([0.0, 2.0, 4.0], [0.0, 1.0]) == "accepted"
+  expect verdict([-0.0, 2.0, 4.0], [-0.0, 1.0]) == "accepted"
+  expect verdict([], []) == "its bins don't match: it has 0 edges, and the file has 3"
+  expect verdict([0.0, 1.0, 2.0, 4.0], [1.0, 1.0, 1.0])
+    == "its bins don't match: it has 4 edges, and the file has 3"
+  expect verdict([4.0, 2.0, 0.0], [1.0, 1.0])
+    == "its bins don't match: edge 1 is 4, and the file's is 0"
+  expect verdict([0.0, 2.0, 4.000000000000001], [1.0, 1.0])
+    == "its bins don't match: edge 3 is 4.000000000000001, and the file's is 4"
+  expect verdict([0.0, 2.0, 4.0], [1.0]) == "its bins don't match: it has 1 amount, and needs 2"
+}
+
+test "the amounts have to be a distribution" {
+  expect verdict([0.0, 2.0, 4.0], [1.0, -1e-300]) == "amount 2 is negative"
+  expect verdict([0.0, 2.0, 4.0], [0.0, 0.0]) == "all of its amounts are zero"
+}
