@@ -1,0 +1,12 @@
+fn shares_of(proportions: [F64]) -> List<Int> { Mix.of(Fit { proportions, residual: 0.0 }).shares }
+
+test "proportions that floats can't hold exactly still come out round" {
+  expect shares_of([0.1, 0.2, 0.7]) == [100_000, 200_000, 700_000]
+  expect shares_of([1.0, -0.0, 5e-324]) == [1_000_000, 0, 0]
+}
+
+test "a proportion's last bit can decide who is rounded up" {
+  third = 1.0 / 3.0
+  expect shares_of([third, third, third]) == [333_334, 333_333, 333_333]
+  expect shares_of([third, third, F64.from_bits(third.bits() + 1)]) == [333_333, 333_333, 333_334]
+}

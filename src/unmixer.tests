@@ -1,0 +1,39 @@
+import glue
+import ./solver { Fit, Solver }
+
+fn gap() -> Unmixer { Unmixer.open("testdata/gap.txt") }
+
+fn grab_of(amounts: [F64]) -> Grab { Grab { name: "G1", edges: [1.0, 2.0, 3.0, 4.0], amounts } }
+
+test "a grab is unmixed, and what no end member explains is the residual" {
+  :unmixed(mix) = gap().unmix(grab_of([1.0, 1.0, 2.0])) else panic("it wasn't unmixed")
+  expect mix.shares == [333_333, 666_667] and mix.residual == 0.25
+}
+
+test "a grab with other bins never reaches the solver" {
+  grab = Grab { ..grab_of([1.0, 1.0, 2.0]), edges: [1.0, 2.0, 3.0, 5.0] }
+  expect gap().unmix(grab) == :refused("its bins don't match: edge 4 is 5, and the file's is 4")
+  expect Solver.fit.calls.is_empty()
+}
+
+test "a grab that no end member overlaps is refused" {
+  expect gap().unmix(grab_of([0.0, 1.0, 0.0])) == :refused("no end member has grains of its sizes")
+}
+
+test "a solver that gives up, is late or misses an end member fails only that grab" {
+  unmixer = gap()
+  Solver.fit.answer_next(
+    each(:failed(glue.LibraryError { message: "out of memory" }), :timed_out, :ok(Fit {
+      proportions: [1.0],
+      residual: 0.0,
+    }))
+  )
+  expect unmixer.unmix(grab_of([1.0, 0.0, 0.0])) is :failed(_)
+  expect unmixer.unmix(grab_of([1.0, 0.0, 0.0])) is :unmixed(_)
+}
+
+test "a name that isn't UTF-8 is refused" {
+  expect Unmixer.open("testdata/bad/latin1.txt") fails BadFile {
+    reason: "an end member's name isn't UTF-8",
+  }
+}
