@@ -1,0 +1,58 @@
+// These tests run the real main and the real C library on a simulated machine.
+import server/scenarios { CommandResult, becomes_true, run_command, start_command }
+
+fn with_tool(scene: fn()) { scenarios.run(main, autostart: false, scene) }
+
+fn lines(texts: [Str]) -> Text { texts.map(text => "{text}\n").join("") }
+
+const good_grab = `{"grab":"G1","edges":[1,2,3,4],"amounts":[1,1,2]}`
+
+const good_answer =
+  `{"line":1,"grab":"G1","status":"unmixed","ppm":{"fine":333333,"coarse":666667},"residual":0.25}`
+
+test "a grab is answered while the input is still open" with scenarios {
+  with_tool(() => {
+    service = start_command("testdata/gap.txt")
+    service.type_text(lines([good_grab]))
+    expect becomes_true(5s, () => service.stdout() == lines([good_answer]))
+
+    service.close_input()
+    expect service.wait_for_exit(5s) == 0
+  })
+}
+
+test "a refused grab is named, and the service goes on" with scenarios {
+  input = lines([
+    `{"grab":"G1","edges":[1,2,3.5,4],"amounts":[1,1,2]}`,
+    " ",
+    `{"grab":"G2","edges":[1,2,3,4]}`,
+    "G3,1,1,2",
+    `{"grab":"G\n4","edges":[1,2,3,4],"amounts":[0,0,9]}`,
+  ])
+  stdout = lines([
+    `{"line":1,"grab":"G1","status":"refused",`
+      + `"reason":"its bins don't match: edge 3 is 3.5, and the file's is 3"}`,
+    `{"line":3,"grab":"G2","status":"refused","reason":"\"amounts\": is needed"}`,
+    `{"line":4,"status":"refused","reason":"must be JSON, but has a syntax error at byte 0"}`,
+    `{"line":5,"grab":"G\n4","status":"unmixed","ppm":{"fine":0,"coarse":1000000},"residual":0}`,
+  ])
+  with_tool(() => {
+    expect run_command("testdata/gap.txt", input: input) == CommandResult { exit_code: 1, stdout }
+  })
+}
+
+test "the service doesn't start with a bad end-member file" with scenarios {
+  stderr = "unmix: testdata/bad/zeros.txt: line 2: amounts can't be negative, or all zero\n"
+  with_tool(() => {
+    expect run_command("testdata/bad/zeros.txt") == CommandResult { exit_code: 2, stderr }
+  })
+}
+
+test "the service stops if nobody is reading its answers" with scenarios {
+  with_tool(() => {
+    service = start_command("testdata/gap.txt")
+    service.close_output()
+    service.type_text(lines([good_grab]))
+    expect service.wait_for_exit(5s) == 3
+  })
+}
