@@ -15,6 +15,7 @@
 #define EMFIT_H
 
 #include <stddef.h>
+#include <stdint.h>
 
 typedef enum {
   EMFIT_OK,
@@ -44,6 +45,10 @@ typedef struct {
 emfit_status emfit_load(const char *path, emfit_set **set, size_t *line);
 
 void emfit_free(emfit_set *set);
+
+/* Returns a hash of the edges, names and curves, to tell whether two loads gave the same set. It
+ * catches an accidental change, and isn't cryptographic. */
+uint64_t emfit_fingerprint(const emfit_set *set);
 
 /* Scales the amounts to sum to one, and finds the nonnegative weights whose mix of the curves is
  * closest to them. Writes those weights, scaled to sum to one, to proportions, which needs room for

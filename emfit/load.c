@@ -144,6 +144,28 @@ emfit_status emfit_load(const char *path, emfit_set **set, size_t *line) {
   return status;
 }
 
+/* This is 64-bit FNV-1a. */
+static uint64_t hash_bytes(uint64_t hash, const void *data, size_t size) {
+  const unsigned char *bytes = data;
+  size_t i;
+
+  for (i = 0; i < size; i++) hash = (hash ^ bytes[i]) * UINT64_C(0x100000001b3);
+  return hash;
+}
+
+uint64_t emfit_fingerprint(const emfit_set *set) {
+  uint64_t hash = UINT64_C(0xcbf29ce484222325);
+  size_t i;
+
+  hash = hash_bytes(hash, &set->bins, sizeof set->bins);
+  hash = hash_bytes(hash, set->edges, (set->bins + 1) * sizeof *set->edges);
+  for (i = 0; i < set->members; i++) {
+    hash = hash_bytes(hash, set->names[i], strlen(set->names[i]) + 1);
+    hash = hash_bytes(hash, set->curves[i], set->bins * sizeof *set->curves[i]);
+  }
+  return hash;
+}
+
 void emfit_free(emfit_set *set) {
   size_t i;
 

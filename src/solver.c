@@ -2,30 +2,50 @@
 // files: emfit
 // cc: -Iemfit emfit/common.c emfit/fit.c emfit/load.c -lm
 #include <errno.h>
+#include <stdio.h>
+#include <stdlib.h>
 #include <string.h>
 #include "emfit.h"
 #include "stet.h"
 
-static StetOutcome load_failure(emfit_status status, size_t line) {
-  if (status == EMFIT_UNREADABLE) return stet_fail("%s", strerror(errno));
-  if (line == 0) return stet_fail("%s", emfit_message(status));
-  return stet_fail("line %zu: %s", line, emfit_message(status));
-}
-
-static StetOutcome solver_EndMembers_load(Text file, StetOutcome ok(EndMembers *result)) {
+// Returns the file's set, or NULL with the reason in `problem`.
+static emfit_set *load(Text file, Text *problem) {
   emfit_set *set;
   size_t line;
   emfit_status status = emfit_load(file.data, &set, &line);
-  return status == EMFIT_OK ? ok((EndMembers *)set) : load_failure(status, line);
+  if (status == EMFIT_OK) return set;
+
+  const char *reason = status == EMFIT_UNREADABLE ? strerror(errno) : emfit_message(status);
+  char with_line[200];
+  snprintf(with_line, sizeof with_line, "line %zu: %s", line, reason);
+  *problem = stet_string(line > 0 ? with_line : reason);
+  return NULL;
 }
 
-static Catalog solver_EndMembers_catalog(EndMembers *self) {
-  const emfit_set *set = (const emfit_set *)self;
-  Catalog catalog = {.edges = {set->edges, set->bins + 1}};
+static StetOutcome solver_read_catalog(Text file, StetOutcome ok(Catalog result)) {
+  Text problem;
+  emfit_set *set = load(file, &problem);
+  if (!set) return stet_fail("%.*s", (int)problem.size, problem.data);
+
+  Catalog catalog = {.fingerprint = emfit_fingerprint(set)};
+  stet_append(&catalog.edges, set->edges, set->bins + 1);
   for (size_t i = 0; i < set->members; i++) {
     stet_push(&catalog.names, stet_bytes(set->names[i], strlen(set->names[i])));
   }
-  return catalog;
+  emfit_free(set);
+  return ok(catalog);
+}
+
+static EndMembers *solver_EndMembers_load(Text file, uint64_t fingerprint) {
+  Text problem = stet_string("it has changed since the service started");
+  emfit_set *set = load(file, &problem);
+  if (set && emfit_fingerprint(set) == fingerprint) return (EndMembers *)set;
+
+  // Returning a failure would leave this process running, and its sandbox can't open a file that
+  // was put in place after it started. The next attempt needs a new one to see a restored file.
+  fprintf(stderr, "unmix: can't rebuild the solver from %s: %.*s\n", file.data, (int)problem.size,
+          problem.data);
+  _Exit(EXIT_FAILURE);
 }
 
 static StetOutcome solver_EndMembers_fit(EndMembers *self, F64Slice amounts,

@@ -6,15 +6,17 @@ import grants
 // The end-member set that the library has loaded.
 pub foreign type EndMembers
 
-// What a set holds, apart from its curves. The names are bytes, since the file may not be UTF-8.
-pub data Catalog { names: List<List<u8>>, edges: List<F64> }
+// What a file holds, apart from its curves. The names are bytes, since the file may not be UTF-8.
+pub data Catalog { names: List<List<u8>>, edges: List<F64>, fingerprint: u64 }
 
 // There's a proportion for each end member, in the catalog's order.
 pub data Fit { proportions: List<F64>, residual: F64 }
 
 pub port Solver {
-  EndMembers.load(file: grants.Readable) -> EndMembers fails glue.LibraryError
-  EndMembers.catalog(self) readonly -> Catalog
+  read_catalog(file: grants.Readable) readonly -> Catalog fails glue.LibraryError
+
+  // Ends the library's process, as a crash would, unless the file still has this fingerprint.
+  EndMembers.load(file: grants.Readable, fingerprint: u64) -> EndMembers
 
   // The answer is none if the best fit uses no end member at all, and so has no proportions.
   // A fit takes microseconds, so the time limit only matters if the library hangs.

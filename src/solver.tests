@@ -1,13 +1,13 @@
 // These tests call the real C library, in its sandbox.
 
 test "a file's names and edges are loaded" {
-  catalog = EndMembers.load(grants.readable("testdata/shelf.txt")).catalog()
+  catalog = Solver.read_catalog(grants.readable("testdata/shelf.txt"))
   expect catalog.names.map(name => name.utf8_lossy()) == ["mud", "silt", "sand"]
   expect catalog.edges == [0.5, 4.0, 16.0, 63.0, 125.0, 250.0, 500.0]
 }
 
 test "a file may have falling edges, tabs, CR LF, a byte-order mark and no last newline" {
-  catalog = EndMembers.load(grants.readable("testdata/windows_phi.txt")).catalog()
+  catalog = Solver.read_catalog(grants.readable("testdata/windows_phi.txt"))
   expect catalog.names.map(name => name.utf8_lossy()) == ["löss", "gravel"]
   expect catalog.edges == [4.0, 0.0, -1.5]
 }
@@ -32,7 +32,7 @@ table BadFile    | message: Str {
 
 test "a bad file is refused, with its line and the reason" {
   file = each(BadFile.all)
-  _ = EndMembers.load(grants.readable("testdata/bad/{file.name}.txt")) catch e {
+  _ = Solver.read_catalog(grants.readable("testdata/bad/{file.name}.txt")) catch e {
     expect e.message == file.message
     return
   }
@@ -41,12 +41,17 @@ test "a bad file is refused, with its line and the reason" {
 }
 
 test "a folder is refused" {
-  expect EndMembers.load(grants.readable("testdata/bad")) fails glue.LibraryError {
+  expect Solver.read_catalog(grants.readable("testdata/bad")) fails glue.LibraryError {
     message: "Is a directory",
   }
 }
 
-fn shelf() -> EndMembers { EndMembers.load(grants.readable("testdata/shelf.txt")) }
+fn load(path: Path) -> EndMembers {
+  file = grants.readable(path)
+  EndMembers.load(file, Solver.read_catalog(file).fingerprint)
+}
+
+fn shelf() -> EndMembers { load("testdata/shelf.txt") }
 
 fn fit_to_shelf(amounts: [F64]) -> Fit {
   :ok(some(fit)) = shelf().fit(amounts) else panic("there's no fit")
@@ -72,7 +77,7 @@ test "an end member that an unconstrained fit would subtract is left out" {
 }
 
 test "a grab that shares no bin with any end member has no fit" {
-  members = EndMembers.load(grants.readable("testdata/gap.txt"))
+  members = load("testdata/gap.txt")
   expect members.fit([0.0, 1.0, 0.0]) is :ok(none)
 }
 

@@ -1,9 +1,11 @@
-// Unmixes grabs into the end members of one file.
+// Unmixes grabs into the end members of one file, and outlives crashes of the C library.
 
 import grants
+import reopen
+import tasks
 import ./grabs { Grab }
 import ./mixes { Mix }
-import ./solver { EndMembers }
+import ./solver { EndMembers, Solver }
 
 pub type Unmixer { members: EndMembers, pub readonly names: List<Text>, edges: List<F64> }
 
@@ -12,30 +14,27 @@ pub data BadFile { reason: Text }
 // A refusal is the grab's fault. A failure is the solver's, so the grab can be sent again.
 pub type Outcome = unmixed(Mix) | refused(Text) | failed(Text)
 
-pub fn Unmixer.open(file: Path) -> Unmixer {
-  members = EndMembers.load(grants.readable(file)) catch e { fail BadFile { reason: e.message } }
-  catalog = members.catalog()
+// Only main's own task may call this.
+pub fn Unmixer.open(path: Path) -> Unmixer {
+  file = grants.readable(path)
+  catalog = Solver.read_catalog(file) catch e { fail BadFile { reason: e.message } }
   names = catalog.names.map(name => {
     copy (name.utf8() else fail BadFile { reason: "an end member's name isn't UTF-8" })
   })
 
+  // After a crash, this load is repeated with the same fingerprint. So a rebuilt library has the
+  // same curves as the first one, or isn't used.
+  members = reopen.after_crash(() => EndMembers.load(file, catalog.fingerprint))
   Unmixer { members, names, edges: catalog.edges }
 }
 
-pub fn Unmixer.unmix(self, grab: Grab) -> Outcome {
-  claim if not grab.has_bins(@edges) { result is :refused(_) and EndMembers.fit never called }
-  claim if grab.has_bins(@edges) and grab.is_distribution() { EndMembers.fit called }
-
-  // Nothing is resampled: the solver only sees the amounts as they were sent.
-  claim before EndMembers.fit(_, amounts) { identical(amounts, grab.amounts) }
+fn Unmixer.solve(self, amounts: [F64]) -> Outcome {
   claim if result is :unmixed(mix) { mix.shares.size == @names.size }
   claim if result is :unmixed(mix) {
     any EndMembers.fit(_, _) returned :ok(some(fit)) { identical(mix, Mix.of(fit)) }
   }
 
-  if grab.refusal(@edges) is some(refusal) { return :refused(refusal.message()) }
-
-  match @members.fit(grab.amounts) {
+  match @members.fit(amounts) {
     :ok(some(fit)) if fit.proportions.size == @names.size => :unmixed(Mix.of(fit))
     :ok(some(_)) | :malformed => :failed("the solver's answer isn't valid")
     :ok(none) => :refused("no end member has grains of its sizes")
@@ -43,4 +42,26 @@ pub fn Unmixer.unmix(self, grab: Grab) -> Outcome {
     :timed_out => :failed("the solver took too long")
     :canceled => :failed("the fit was canceled")
   }
+}
+
+// Returns none if `solve` panics, as it does if the library crashes, can't be rebuilt or breaks one
+// of its guarded claims. The runtime logs which it was.
+fn Unmixer.try_solve(self, amounts: [F64]) -> Outcome? {
+  tasks.isolated(() => @solve(amounts)) catch tasks.StopReport(_) { none }
+}
+
+pub fn Unmixer.unmix(self, grab: Grab) -> Outcome {
+  claim if not grab.has_bins(@edges) { result is :refused(_) and EndMembers.fit never called }
+  claim if grab.has_bins(@edges) and grab.is_distribution() { Unmixer.try_solve called }
+
+  // Nothing is resampled: the solver only sees the amounts as they were sent.
+  claim before EndMembers.fit(_, amounts) { identical(amounts, grab.amounts) }
+  claim if result is :unmixed(mix) { mix.shares.size == @names.size }
+
+  if grab.refusal(@edges) is some(refusal) { return :refused(refusal.message()) }
+
+  // A crash may have had nothing to do with this grab, so it gets one more try.
+  if @try_solve(grab.amounts) is some(outcome) { return outcome }
+  @try_solve(grab.amounts)
+    else :failed("the solver crashed, gave an invalid answer or couldn't be rebuilt")
 }

@@ -1,4 +1,5 @@
 import glue
+import sim
 import ./solver { Fit, Solver }
 
 fn gap() -> Unmixer { Unmixer.open("testdata/gap.txt") }
@@ -36,4 +37,33 @@ test "a name that isn't UTF-8 is refused" {
   expect Unmixer.open("testdata/bad/latin1.txt") fails BadFile {
     reason: "an end member's name isn't UTF-8",
   }
+}
+
+// Each of these breaks a guarded claim. That panics in the call, just as a crash does.
+// test/crashes.py kills the real library.
+fn each_invalid_fit() -> Fit {
+  each(
+    Fit { proportions: [1.0, -1e-12], residual: 0.0 },
+    Fit { proportions: [0.0, 0.0], residual: 0.0 },
+    Fit { proportions: [1.0, 1.0], residual: 0.0 },
+    Fit { proportions: [1.0, F64.nan()], residual: 0.0 },
+    Fit { proportions: [1.0, 0.0], residual: -1e-12 },
+    Fit { proportions: [1.0, 0.0], residual: F64.nan() },
+    Fit { proportions: [1.0, 0.0], residual: F64.infinity() },
+  )
+}
+
+test "an invalid answer is thrown away, and the grab is tried again" {
+  sim.allow_panics(1)
+  Solver.fit.answer_next(:ok(each_invalid_fit()))
+  expect gap().unmix(grab_of([0.0, 0.0, 1.0])) is :unmixed(mix) and mix.shares == [0, 1_000_000]
+}
+
+test "a grab that stops the solver twice fails, and the next one is unmixed" {
+  sim.allow_panics(2)
+  unmixer = gap()
+  invalid = each_invalid_fit()
+  for _ in 0..2 { Solver.fit.answer_next(:ok(invalid)) }
+  expect unmixer.unmix(grab_of([0.0, 0.0, 1.0])) is :failed(_)
+  expect unmixer.unmix(grab_of([0.0, 0.0, 1.0])) is :unmixed(_)
 }
