@@ -7,7 +7,13 @@ import ./grabs { Grab }
 import ./mixes { Mix }
 import ./solver { EndMembers, Solver }
 
-pub type Unmixer { members: EndMembers, pub readonly names: List<Text>, edges: List<F64> }
+// Shares are reported by name, so a repeated name would hide one. The library refuses such a file.
+pub type Names = List<Text>
+  where every i in 0..it.size {
+    every j in 0..i { it[i] != it[j] }
+  }
+
+pub type Unmixer { members: EndMembers, pub readonly names: Names, edges: List<F64> }
 
 pub data BadFile { reason: Text }
 
