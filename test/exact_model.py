@@ -1,0 +1,98 @@
+#!/usr/bin/env python3
+"""Compares the built program, $PROGRAM, with a slow model that uses exact fractions."""
+import json
+import math
+import os
+import random
+import subprocess
+from fractions import Fraction
+from itertools import combinations
+
+rng = random.Random(1)
+
+
+def dot(xs, ys):
+    return sum(x * y for x, y in zip(xs, ys))
+
+
+def normalized(amounts):
+    return [Fraction(amount, sum(amounts)) for amount in amounts]
+
+
+def least_squares(curves, grab):
+    """Solves the normal equations. Returns None if the curves are dependent."""
+    rows = [[dot(a, b) for b in curves + [grab]] for a in curves]
+    for i in range(len(rows)):
+        if rows[i][i] == 0:
+            return None
+        pivot = [cell / rows[i][i] for cell in rows[i]]
+        rows = [[cell - row[i] * p for cell, p in zip(row, pivot)] for row in rows]
+        rows[i] = pivot
+    return [row[-1] for row in rows]
+
+
+def best_fit(curves, grab):
+    """Tries every subset of the curves. Returns the least squared residual, and its weights."""
+    fits = []
+    for size in range(1, len(curves) + 1):
+        for subset in combinations(range(len(curves)), size):
+            found = least_squares([curves[i] for i in subset], grab)
+            if found and min(found) >= 0:
+                weights = [dict(zip(subset, found)).get(i, 0) for i in range(len(curves))]
+                misses = [amount - dot(weights, parts) for amount, *parts in zip(grab, *curves)]
+                fits.append((dot(misses, misses), weights))
+    return min(fits)
+
+
+def largest_remainder(weights):
+    quotas = [weight * 1_000_000 / sum(weights) for weight in weights]
+    shares = [math.floor(quota) for quota in quotas]
+    for i in sorted(range(len(shares)), key=lambda i: shares[i] - quotas[i])[:1_000_000 - sum(shares)]:
+        shares[i] += 1
+    return shares
+
+
+def run(curves, grabs):
+    # Edges with 17 digits show that C and Stet read a number in the same way.
+    edges = sorted(rng.uniform(-5, 2000) for _ in range(len(curves[0]) + 1))
+    with open("members.txt", "w") as file:
+        print("edges", *edges, file=file)
+        for i, curve in enumerate(curves):
+            print(f"em{i}", *curve, file=file)
+    lines = "".join(json.dumps({"grab": "G", "edges": edges, "amounts": grab}) + "\n" for grab in grabs)
+    output = subprocess.check_output([os.environ["PROGRAM"], "members.txt"], input=lines, text=True)
+    answers = [json.loads(line) for line in output.splitlines()]
+    assert len(answers) == len(grabs)
+    return answers
+
+
+def check(curves, has_one_best_fit):
+    def noisy_mix():
+        weights = [rng.randrange(1, 100) for _ in curves]
+        return [dot(weights, parts) + rng.randrange(10**7) for parts in zip(*curves)]
+
+    grabs = [noisy_mix() for _ in range(4)] + [amounts(len(curves[0])) for _ in range(4)] + curves[:1]
+    for grab, answer in zip(grabs, run(curves, grabs)):
+        squared, weights = best_fit([normalized(curve) for curve in curves], normalized(grab))
+        context = (curves, grab, answer)
+        assert abs(answer["residual"] - math.sqrt(squared)) < 1e-12, context
+        assert sum(answer["ppm"].values()) == 1_000_000, context
+        if has_one_best_fit:
+            shares = largest_remainder(weights)
+            assert answer["ppm"] == {f"em{i}": share for i, share in enumerate(shares)}, context
+
+
+def amounts(bins):
+    return [rng.randrange(1, 10**6) for _ in range(bins)]
+
+
+for _ in range(40):
+    members = rng.randint(1, 5)
+    bins = members + rng.randint(0, 5)
+    check([amounts(bins) for _ in range(members)], has_one_best_fit=True)
+
+# A copy of one curve and a mix of two leave the proportions open, but not the residual.
+for _ in range(10):
+    bins = rng.randint(1, 6)
+    a, b, c = amounts(bins), amounts(bins), amounts(bins)
+    check([a, b, a, [x + y for x, y in zip(a, b)], c], has_one_best_fit=False)

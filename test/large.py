@@ -1,0 +1,45 @@
+#!/usr/bin/env python3
+"""Runs the built program, $PROGRAM, on far more than a lab would send it."""
+import json
+import math
+import os
+import random
+import subprocess
+import time
+
+rng = random.Random(1)
+
+
+def check(members, bins, grabs):
+    """Sends exact mixes of bell curves, and expects each one's own proportions back."""
+    edges = list(range(bins + 1))
+    width = bins / members
+    bells = [[math.exp(-(i / width - member - 0.5) ** 2) for i in range(bins)] for member in range(members)]
+    with open("members.txt", "w") as file:
+        print("edges", *edges, file=file)
+        for member, bell in enumerate(bells):
+            print(f"em{member}", *bell, file=file)
+
+    mixes, lines = [], []
+    for _ in range(10):
+        cuts = [0, *sorted(rng.randrange(1_000_000) for _ in range(members - 1)), 1_000_000]
+        shares = [high - low for low, high in zip(cuts, cuts[1:])]
+        weights = [share / sum(bell) for share, bell in zip(shares, bells)]
+        amounts = [sum(w * part for w, part in zip(weights, parts)) for parts in zip(*bells)]
+        mixes.append(shares)
+        lines.append(json.dumps({"grab": "G", "edges": edges, "amounts": amounts}) + "\n")
+
+    sent = "".join(lines) * (grabs // 10)
+    started = time.monotonic()
+    output = subprocess.check_output([os.environ["PROGRAM"], "members.txt"], input=sent, text=True)
+    print(f"{grabs} grabs, {members} end members, {bins} bins: {time.monotonic() - started:.1f} s")
+
+    answers = [json.loads(line) for line in output.splitlines()]
+    assert len(answers) == grabs
+    for at, answer in enumerate(answers):
+        assert list(answer["ppm"].values()) == mixes[at % 10], answer
+        assert 0 <= answer["residual"] < 1e-12, answer
+
+
+check(members=5, bins=100, grabs=30_000)
+check(members=100, bins=2000, grabs=10)
