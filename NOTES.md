@@ -20,3 +20,18 @@
 5. A residual is never below zero.
 6. A crash of the library doesn't stop the service, and no grab goes unanswered.
 7. After a crash, the same grab gets the same proportions.
+
+## Other rules
+- Bins match when every edge is the same number, with no tolerance and in the same order. So 4 and
+  4.0 match, but 62.5 and 63 don't.
+- A grab is also refused if its name is blank, an amount is negative, all its amounts are zero, or
+  no end member has grains in any of its bins.
+- A line that can't be read is refused by its line number, and by its name if that could be read.
+- Blank lines get no answer, but count in line numbers. A grab's other JSON fields are ignored, and
+  grabs may share a name.
+- An end member's name is UTF-8, has no `#`, isn't `edges`, and is unique in its file.
+- After a crash or an invalid answer, the grab is tried once more, and then answered as failed.
+- A fit that takes over a minute is answered as failed. A library that hangs isn't restarted until
+  its process is killed.
+- A change to the end-member file takes effect only when the service is restarted. Changing its
+  comments or spacing doesn't stop a rebuild.
