@@ -48,6 +48,15 @@ pub fn answer(unmixer: Unmixer, line_number: Int, line: [u8]) -> Answer {
   }
 
   claim if result.residual is some(residual) { residual >= 0.0 }
+  claim if result.ppm is some(ppm) {
+    any Unmixer.unmix(_, _) returned :unmixed(mix) {
+      ppm.keys() == unmixer.names and ppm.values() == mix.shares and result.residual == mix.residual
+    }
+  }
+
+  claim every Grab.read(_) returned grab {
+    result.grab == grab.name and if not grab.has_bins(unmixer.edges) { result.status is :refused }
+  }
 
   grab = Grab.read(line) catch e {
     return Answer { line: line_number, grab: e.name, status: :refused, reason: e.reason }

@@ -13,7 +13,7 @@ pub type Names = List<Text>
     every j in 0..i { it[i] != it[j] }
   }
 
-pub type Unmixer { members: EndMembers, pub readonly names: Names, edges: List<F64> }
+pub type Unmixer { members: EndMembers, pub readonly names: Names, pub readonly edges: List<F64> }
 
 pub data BadFile { reason: Text }
 
@@ -63,6 +63,9 @@ pub fn Unmixer.unmix(self, grab: Grab) -> Outcome {
   // Nothing is resampled: the solver only sees the amounts as they were sent.
   claim before EndMembers.fit(_, amounts) { identical(amounts, grab.amounts) }
   claim if result is :unmixed(mix) { mix.shares.size == @names.size }
+  claim if result is :unmixed(mix) {
+    any Unmixer.solve(_, _) returned :unmixed(solved) { identical(mix, solved) }
+  }
 
   if grab.refusal(@edges) is some(refusal) { return :refused(refusal.message()) }
 
