@@ -66,6 +66,36 @@ def replace_members(text):
     os.replace("new.txt", members)
 
 
+def changed_files():
+    """Yields MEMBERS with one change, for each part of it that a fingerprint could overlook."""
+    rows = [line.split() for line in MEMBERS.splitlines()]
+
+    def text(new_rows):
+        return "".join(" ".join(row) + "\n" for row in new_rows)
+
+    def with_words(row, at, *words):
+        new_row = rows[row][:at] + list(words) + rows[row][at + len(words):]
+        return text(rows[:row] + [new_row] + rows[row + 1:])
+
+    for row, words in enumerate(rows):
+        for at in range(1, len(words)):
+            yield with_words(row, at, repr(float(words[at]) + 1e-12))
+
+    for row, words in enumerate(rows[1:], start=1):
+        yield with_words(row, 0, words[0] + "s")
+
+        # Curves are scaled to sum to one, so a new amount changes other bins too. A swap doesn't.
+        for at in range(1, len(words) - 1):
+            if words[at] != words[at + 1]:
+                yield with_words(row, at, words[at + 1], words[at])
+
+    edges, mud, silt, sand = rows
+    yield text([edges, mud, sand, silt])
+    yield text([edges, mud, silt[:1] + sand[1:], sand[:1] + silt[1:]])
+    yield text([edges, mud, silt])
+    yield text([edges, mud, silt, sand, ["shell"] + sand[1:]])
+
+
 first = ask()
 assert first["status"] == "unmixed", first
 
@@ -87,13 +117,12 @@ crash()
 assert ask() == first
 
 # Other end members are never used. Grabs fail until the file is put back.
-for changed in [MEMBERS.replace("50 35", "51 34"), MEMBERS.replace("mud", "clay"),
-                MEMBERS.replace("500", "501"), "nonsense\n", None]:
+for changed in [*changed_files(), "nonsense\n", None]:
     members.unlink() if changed is None else replace_members(changed)
     assert ask() == first
     crash()
     for _ in range(2):
-        assert ask()["status"] == "failed"
+        assert ask()["status"] == "failed", changed
     replace_members(MEMBERS)
     assert ask() == first
 
