@@ -1,11 +1,11 @@
 #!/usr/bin/env python3
 """Kills the C library under the built program, $PROGRAM, and checks that its answers stay the same."""
-import json
 import os
 import signal
-import subprocess
 import time
 from pathlib import Path
+
+from service import Service
 
 MEMBERS = """edges 0.5 4 16 63 125 250 500
 mud  50 35 15  0  0  0
@@ -17,47 +17,7 @@ GRAB = {"grab": "G1", "edges": [0.5, 4, 16, 63, 125, 250, 500], "amounts": [12, 
 signal.alarm(120)  # A hang fails the test.
 members = Path("members.txt")
 members.write_text(MEMBERS)
-service = subprocess.Popen([os.environ["PROGRAM"], members], text=True, bufsize=1,
-                           stdin=subprocess.PIPE, stdout=subprocess.PIPE, stderr=open("log", "w"))
-lines_sent = 0
-
-
-def send():
-    global lines_sent
-    lines_sent += 1
-    print(json.dumps(GRAB), file=service.stdin)
-
-
-def receive():
-    answer = json.loads(service.stdout.readline())
-    assert answer.pop("line") == lines_sent and answer["grab"] == "G1", answer
-    return answer
-
-
-def ask():
-    send()
-    return receive()
-
-
-def children(pid):
-    listings = Path(f"/proc/{pid}/task").glob("*/children")
-    return [int(child) for listing in listings for child in listing.read_text().split()]
-
-
-def library():
-    """The library's process is the service's last descendant."""
-    pid = service.pid
-    while children(pid):
-        [pid] = children(pid)
-    assert pid != service.pid
-    return pid
-
-
-def crash(how=signal.SIGKILL):
-    pid = library()
-    os.kill(pid, how)
-    while Path(f"/proc/{pid}").exists():
-        time.sleep(0.005)
+service = Service(members)
 
 
 def replace_members(text):
@@ -96,40 +56,38 @@ def changed_files():
     yield text([edges, mud, silt, sand, ["shell"] + sand[1:]])
 
 
-first = ask()
+first = service.ask(GRAB)
 assert first["status"] == "unmixed", first
 
 # It crashes between grabs, again and again.
 for how in [signal.SIGSEGV, signal.SIGABRT, signal.SIGKILL] * 5:
-    crash(how)
-    assert ask() == first
+    service.crash(how)
+    assert service.ask(GRAB) == first
 
 # It crashes while a grab is waiting for it.
-os.kill(library(), signal.SIGSTOP)
-send()
+service.signal_library(signal.SIGSTOP)
+service.send(GRAB)
 time.sleep(0.3)
-crash()
-assert receive() == first
+service.crash()
+assert service.receive() == first
 
 # A new comment doesn't change the end members.
 replace_members("# Checked in January.\n" + MEMBERS)
-crash()
-assert ask() == first
+service.crash()
+assert service.ask(GRAB) == first
 
 # Other end members are never used. Grabs fail until the file is put back.
 for changed in [*changed_files(), "nonsense\n", None]:
     members.unlink() if changed is None else replace_members(changed)
-    assert ask() == first
-    crash()
+    assert service.ask(GRAB) == first
+    service.crash()
     for _ in range(2):
-        assert ask()["status"] == "failed", changed
+        assert service.ask(GRAB)["status"] == "failed", changed
     replace_members(MEMBERS)
-    assert ask() == first
+    assert service.ask(GRAB) == first
 
 assert "from members.txt: it has changed since the service started" in Path("log").read_text()
 
 # A last crash doesn't spoil the exit, whose code says that some grabs failed.
-crash()
-service.stdin.close()
-assert service.stdout.read() == ""
-assert service.wait() == 1
+service.crash()
+assert service.finish() == 1

@@ -1,0 +1,60 @@
+"""Runs the built program, $PROGRAM, for the scripts that crash or hang its library."""
+import json
+import os
+import signal
+import subprocess
+import time
+from pathlib import Path
+
+
+def children(pid):
+    listings = Path(f"/proc/{pid}/task").glob("*/children")
+    return [int(child) for listing in listings for child in listing.read_text().split()]
+
+
+class Service:
+    def __init__(self, members):
+        self.process = subprocess.Popen([os.environ["PROGRAM"], members], text=True, bufsize=1,
+                                        stdin=subprocess.PIPE, stdout=subprocess.PIPE,
+                                        stderr=open("log", "w"))
+        self.sent = []
+        self.answered = 0
+
+    def send(self, grab):
+        self.sent.append(grab)
+        print(json.dumps(grab), file=self.process.stdin)
+
+    def receive(self):
+        """Checks that the next answer is the next grab's, and returns it without its line number."""
+        answer = json.loads(self.process.stdout.readline())
+        assert answer["grab"] == self.sent[self.answered]["grab"], answer
+        self.answered += 1
+        assert answer.pop("line") == self.answered, answer
+        return answer
+
+    def ask(self, grab):
+        self.send(grab)
+        return self.receive()
+
+    def library(self):
+        """The library's process is the service's last descendant."""
+        pid = self.process.pid
+        while children(pid):
+            [pid] = children(pid)
+        assert pid != self.process.pid
+        return pid
+
+    def signal_library(self, how):
+        os.kill(self.library(), how)
+
+    def crash(self, how=signal.SIGKILL):
+        pid = self.library()
+        os.kill(pid, how)
+        while Path(f"/proc/{pid}").exists():
+            time.sleep(0.005)
+
+    def finish(self):
+        """Ends the input, checks that each grab had just one answer, and returns the exit code."""
+        self.process.stdin.close()
+        assert self.answered == len(self.sent) and self.process.stdout.read() == ""
+        return self.process.wait()
