@@ -59,9 +59,18 @@ static double gain_from(const workspace *w, size_t member) {
   return length > w->noise ? overlap / length : 0; /* The mix can already make a shorter one. */
 }
 
+/* Returns the largest gain that may be only rounding, which is in proportion to the target. */
+static double negligible_gain(const workspace *w) {
+  double squares = 0;
+  size_t row;
+
+  for (row = 0; row < w->bins; row++) squares += TARGET(w, row) * TARGET(w, row);
+  return w->noise * sqrt(squares);
+}
+
 /* Adds the member that helps most. Returns 0 if none helps, which means that the fit is done. */
-static int add_best_member(workspace *w) {
-  double best_gain = w->noise;
+static int add_best_member(workspace *w, double negligible) {
+  double best_gain = negligible;
   size_t best = w->members, member, i;
 
   for (i = w->in_mix; i < w->members; i++) {
@@ -131,9 +140,10 @@ static int move_toward_trial(workspace *w) {
 }
 
 static emfit_status find_weights(workspace *w) {
+  double negligible = negligible_gain(w);
   size_t steps = 0;
 
-  while (add_best_member(w)) {
+  while (add_best_member(w, negligible)) {
     if (++steps > STEPS_PER_MEMBER * w->members) return EMFIT_NOT_CONVERGED;
     do solve_triangle(w);
     while (move_toward_trial(w));

@@ -67,3 +67,33 @@ test "a grab that stops the solver twice fails, and the next one is unmixed" {
   expect unmixer.unmix(grab_of([0.0, 0.0, 1.0])) is :failed(_)
   expect unmixer.unmix(grab_of([0.0, 0.0, 1.0])) is :unmixed(_)
 }
+
+// Answers each fit late. slow/hangs.py stops the real library.
+type SlowSolver { delay: Duration }
+
+SlowSolver is Solver {
+  forward read_catalog, load
+
+  fn fit(self, _members: EndMembers, _amounts: [F64]) -> Solver.fit {
+    Sim.delay(@delay.ms())
+    :ok(Fit { proportions: [1.0, 0.0], residual: 0.0 })
+  }
+}
+
+test "a fit may take just under a minute" {
+  unmixer = gap()
+  with Solver = SlowSolver { delay: 59s } {
+    expect unmixer.unmix(grab_of([1.0, 0.0, 0.0])) is :unmixed(_)
+  }
+}
+
+test "a fit that takes longer fails after one minute, and isn't tried again" {
+  unmixer = gap()
+  started = Clock.monotonic()
+  with Solver = SlowSolver { delay: each(61s, 2400h) } {
+    expect unmixer.unmix(grab_of([1.0, 0.0, 0.0])) == :failed("the solver took too long")
+  }
+
+  expect 60s <= Clock.monotonic() - started < 61s
+  expect unmixer.unmix(grab_of([0.0, 0.0, 1.0])) is :unmixed(mix) and mix.shares == [0, 1_000_000]
+}

@@ -65,7 +65,7 @@ for how in [signal.SIGSEGV, signal.SIGABRT, signal.SIGKILL] * 5:
     assert service.ask(GRAB) == first
 
 # It crashes while a grab is waiting for it.
-service.signal_library(signal.SIGSTOP)
+service.hang()
 service.send(GRAB)
 time.sleep(0.3)
 service.crash()

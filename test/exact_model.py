@@ -72,6 +72,10 @@ def check(curves, has_one_best_fit):
         return [dot(weights, parts) + rng.randrange(10**7) for parts in zip(*curves)]
 
     grabs = [noisy_mix() for _ in range(4)] + [amounts(len(curves[0])) for _ in range(4)] + curves[:1]
+    compare(curves, grabs, has_one_best_fit)
+
+
+def compare(curves, grabs, has_one_best_fit=True):
     for grab, answer in zip(grabs, run(curves, grabs)):
         squared, weights = best_fit([normalized(curve) for curve in curves], normalized(grab))
         context = (curves, grab, answer)
@@ -96,3 +100,35 @@ for _ in range(10):
     bins = rng.randint(1, 6)
     a, b, c = amounts(bins), amounts(bins), amounts(bins)
     check([a, b, a, [x + y for x, y in zip(a, b)], c], has_one_best_fit=False)
+
+
+def alike_curves(members, bins, likeness):
+    """Returns curves whose amounts differ by about one part in `likeness`."""
+    base = amounts(bins)
+    return [[part * likeness + rng.randint(-part, part) for part in base] for _ in range(members)]
+
+
+def trace_mix(curves):
+    """Returns an exact mix that has only a few parts per million of some curves, and its shares."""
+    shares = [rng.choice([0, 1, 2, 8, rng.randrange(10**5)]) for _ in curves[1:]]
+    shares.insert(rng.randrange(len(curves)), 1_000_000 - sum(shares))
+    return [float(dot(shares, parts)) for parts in zip(*map(normalized, curves))], shares
+
+
+[answer] = run([[50, 50], [50.5, 49.5]], [[50.000004, 49.999996]])
+assert answer["ppm"] == {"em0": 999_992, "em1": 8}, answer
+
+# One part per million is found, even of an end member that's all but the same as the others.
+for likeness in [1, 10**2, 10**4, 10**6]:
+    for bins in [4, 10, 100]:
+        for members in [2, 3, 4]:
+            curves = alike_curves(members, bins, likeness)
+            grabs, expected = zip(*(trace_mix(curves) for _ in range(20)))
+            for grab, shares, answer in zip(grabs, expected, run(curves, grabs)):
+                assert list(answer["ppm"].values()) == shares, (curves, grab, shares, answer)
+
+# Grabs that lie among such curves, and aren't mixes of them, make end members join and leave the fit.
+for likeness in [10**2, 10**4, 10**6]:
+    for members in [2, 3, 4]:
+        alike = alike_curves(members + 8, 6, likeness)
+        compare(alike[:members], alike[members:])

@@ -71,7 +71,7 @@ for how in [signal.SIGSEGV, signal.SIGABRT, signal.SIGKILL]:
 for _ in range(3):
     service.send(grabs[0])
     check_next()
-    service.signal_library(signal.SIGSTOP)
+    service.hang()
     send_all()
     time.sleep(0.2)
     service.crash()

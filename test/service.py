@@ -44,8 +44,15 @@ class Service:
         assert pid != self.process.pid
         return pid
 
-    def signal_library(self, how):
-        os.kill(self.library(), how)
+    def hang(self):
+        """Waits for every thread to stop, since one could still answer just after the signal."""
+        pid = self.library()
+        os.kill(pid, signal.SIGSTOP)
+        while not all("(stopped)" in path.read_text() for path in Path(f"/proc/{pid}/task").glob("*/status")):
+            time.sleep(0.005)
+
+    def resume(self):
+        os.kill(self.library(), signal.SIGCONT)
 
     def crash(self, how=signal.SIGKILL):
         pid = self.library()
