@@ -9,7 +9,10 @@
   as failed until the file is put back or the service is restarted.
 - **Should end members that can't be told apart be refused?** If one curve is a copy or a mix of
   others, several sets of proportions fit equally well. The file is accepted, and the service gives
-  one of those sets, always the same one for the same grab.
+  one of those sets, always the same one for the same grab. Floats have the same effect on curves
+  that differ by less than about one part in a million: a trace of one may be given to another.
+- **Should a grab that barely overlaps the end members be refused?** It's unmixed, however little
+  of it they explain, and its residual shows how bad the fit is.
 
 ## Rules that must always hold
 1. A grab's proportions are whole parts per million, are never negative, and sum to exactly one
@@ -25,7 +28,8 @@
 - Bins match when every edge is the same number, with no tolerance and in the same order. So 4 and
   4.0 match, but 62.5 and 63 don't.
 - A grab is also refused if its name is blank, an amount is negative, all its amounts are zero, or
-  no end member has grains in any of its bins.
+  no end member has grains in any of its bins. An overlap too small for a float, below about
+  1e-308, may count as none.
 - A line that can't be read is refused by its line number, and by its name if that could be read.
 - Blank lines get no answer, but count in line numbers. A grab's other JSON fields are ignored, and
   grabs may share a name.

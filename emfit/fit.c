@@ -59,13 +59,30 @@ static double gain_from(const workspace *w, size_t member) {
   return length > w->noise ? overlap / length : 0; /* The mix can already make a shorter one. */
 }
 
-/* Returns the largest gain that may be only rounding, which is in proportion to the target. */
+/* Returns the largest gain that may be only rounding, given an empty mix. That's in proportion to
+ * the first member's gain, which is tiny if the target barely overlaps the curves. */
 static double negligible_gain(const workspace *w) {
-  double squares = 0;
-  size_t row;
+  double largest = 0;
+  size_t member;
 
-  for (row = 0; row < w->bins; row++) squares += TARGET(w, row) * TARGET(w, row);
-  return w->noise * sqrt(squares);
+  for (member = 0; member < w->members; member++) largest = fmax(largest, gain_from(w, member));
+  return w->noise * largest;
+}
+
+/* Swaps the row that has this column's largest cell into the first row below the mix's. The other
+ * rows then turn by small angles where their cells are small, so that the target's bulk in a bin
+ * that no curve reaches can't swamp the little that the curves explain. */
+static void raise_largest_row(workspace *w, size_t column) {
+  size_t largest = w->in_mix, row, j;
+
+  for (row = w->in_mix + 1; row < w->bins; row++) {
+    if (fabs(CELL(w, row, column)) > fabs(CELL(w, largest, column))) largest = row;
+  }
+  for (j = 0; j <= w->members; j++) {
+    double cell = CELL(w, largest, j);
+    CELL(w, largest, j) = CELL(w, w->in_mix, j);
+    CELL(w, w->in_mix, j) = cell;
+  }
 }
 
 /* Adds the member that helps most. Returns 0 if none helps, which means that the fit is done. */
@@ -85,6 +102,7 @@ static int add_best_member(workspace *w, double negligible) {
   member = w->order[best];
   w->order[best] = w->order[w->in_mix];
   w->order[w->in_mix] = member;
+  raise_largest_row(w, member);
   for (i = w->in_mix + 1; i < w->bins; i++) eliminate(w, w->in_mix, i, member);
   w->in_mix++;
   return 1;

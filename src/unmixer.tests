@@ -21,6 +21,12 @@ test "a grab that no end member overlaps is refused" {
   expect gap().unmix(grab_of([0.0, 1.0, 0.0])) == :refused("no end member has grains of its sizes")
 }
 
+test "a grab that barely overlaps the end members is still unmixed" {
+  faint = each(1e-8, 1e-15, 1e-21, 1e-300)
+  expect gap().unmix(grab_of([10.0 * faint, 1.0, faint])) is :unmixed(mix)
+    and mix.shares == [909_091, 90_909]
+}
+
 test "a solver that gives up, is late or misses an end member fails only that grab" {
   unmixer = gap()
   Solver.fit.answer_next(

@@ -16,7 +16,8 @@ def dot(xs, ys):
 
 
 def normalized(amounts):
-    return [Fraction(amount, sum(amounts)) for amount in amounts]
+    total = sum(map(Fraction, amounts))
+    return [Fraction(amount) / total for amount in amounts]
 
 
 def least_squares(curves, grab):
@@ -79,6 +80,7 @@ def compare(curves, grabs, has_one_best_fit=True):
     for grab, answer in zip(grabs, run(curves, grabs)):
         squared, weights = best_fit([normalized(curve) for curve in curves], normalized(grab))
         context = (curves, grab, answer)
+        assert answer["status"] == "unmixed", context
         assert abs(answer["residual"] - math.sqrt(squared)) < 1e-12, context
         assert sum(answer["ppm"].values()) == 1_000_000, context
         if has_one_best_fit:
@@ -132,3 +134,16 @@ for likeness in [10**2, 10**4, 10**6]:
     for members in [2, 3, 4]:
         alike = alike_curves(members + 8, 6, likeness)
         compare(alike[:members], alike[members:])
+
+
+def faint_outside(bins, strong, faint):
+    return [amount * (1 if at in strong else faint) for at, amount in enumerate(amounts(bins))]
+
+
+# A grab that barely overlaps the curves still has one best fit. Each curve is strong in a bin of its
+# own and in some others, and the grab is only strong in two bins where they're all faint.
+for faint in [1e-10, 1e-14, 1e-30, 1e-100]:
+    for members in [1, 2, 3] * 4:
+        bins = rng.sample(range(7), 7)
+        curves = [faint_outside(7, [own, *rng.sample(bins[:5], 2)], faint) for own in bins[:members]]
+        compare(curves, [faint_outside(7, bins[5:], faint) for _ in range(3)])
