@@ -1,5 +1,7 @@
 // What's reported for a grab that was unmixed.
 
+part proofs/mixes
+
 import ./ppm
 import ./solver { Fit }
 
@@ -12,15 +14,49 @@ pub type Mix { pub readonly shares: List<Int>, pub readonly residual: F64 }
 // 2^-62, which are worth less than a trillionth of a part per million.
 const fixed_point_one = F64(1 << 62)
 
-fn to_fixed_point(proportions: [F64]) -> List<Int> {
-  proportions.map(part => (part * fixed_point_one).to_int() else panic("a proportion is at most 1"))
+// The claims have their own copy of that number, so that a slip in the code's is caught.
+const two_to_the_62 = 4_611_686_018_427_387_904.0
+
+fn to_fixed_point(proportion: F64) -> Int {
+  require 0.0 <= proportion <= 1.0
+
+  claim F64(result) == (proportion * two_to_the_62).floor()
+  claim stands_for(result, proportion)
+
+  (proportion * fixed_point_one).to_int() else panic("a proportion is at most 1")
+}
+
+fn weights_of(proportions: [F64]) -> List<Int> {
+  require proportions.all(part => 0.0 <= part <= 1.0)
+
+  claim result.size == proportions.size
+  claim every i, part in proportions {
+    F64(result[i]) == (part * two_to_the_62).floor() and stands_for(result[i], part)
+  }
+
+  proportions.map(part => to_fixed_point(part))
+}
+
+// No share is further from the solver's own proportion than rounding can take it. The extra
+// hundredth is there because the proportions needn't sum to exactly one.
+spec fn is_close(shares: [Int], proportions: [F64]) -> Bool {
+  shares.size == proportions.size and every i, part in proportions {
+    0 <= shares[i] <= 1_000_000 and (F64(shares[i]) - part * 1e6).abs() <= 1.01
+  }
 }
 
 pub fn Mix.of(fit: Fit) -> Mix {
-  require fit.residual >= 0.0
+  require fit.residual >= 0.0, fit.proportions.all(part => 0.0 <= part <= 1.0)
+  require (fit.proportions.sum() - 1.0).abs() <= 1e-9
 
-  claim ppm.is_largest_remainder(result.shares, to_fixed_point(fit.proportions))
+  claim ppm.is_largest_remainder(result.shares, weights_of(fit.proportions))
   claim result.residual == fit.residual
 
-  Mix { shares: ppm.apportion(to_fixed_point(fit.proportions)), residual: fit.residual }
+  // A float's sum of many more could hide too much rounding.
+  claim if fit.proportions.size <= 100_000 { is_close(result.shares, fit.proportions) }
+
+  weights = weights_of(fit.proportions)
+  shares = ppm.apportion(weights)
+  proof shares_are_close(shares, weights, fit.proportions)
+  Mix { shares, residual: fit.residual }
 }
