@@ -2,6 +2,7 @@
 
 import json { Json }
 import ./grabs { Grab }
+import ./solver { EndMembers }
 import ./unmixer { Names, Outcome, Unmixer }
 
 pub type Status = unmixed | refused | failed
@@ -19,7 +20,7 @@ pub data Answer {
 pub Answer is Json
 
 fn Answer.of(line: Int, grab: Str, outcome: Outcome, names: Names) -> Answer {
-  claim result.grab == grab
+  claim result.line == line and result.grab == grab
   claim if outcome is :refused(_) { result.status is :refused and result.ppm is none }
   claim if outcome is :unmixed(mix) and mix.shares.size == names.size {
     result.ppm is some(ppm) and ppm.keys() == names and ppm.values() == mix.shares
@@ -56,6 +57,28 @@ pub fn answer(unmixer: Unmixer, line_number: Int, line: [u8]) -> Answer {
 
   claim every Grab.read(_) returned grab {
     result.grab == grab.name and if not grab.has_bins(unmixer.edges) { result.status is :refused }
+  }
+
+  claim result.line == line_number
+
+  // The solver only sees the amounts that were read from this line, and only if its bins match.
+  claim Grab.read(line) called and Grab.read.calls.size == 1
+  claim before EndMembers.fit(_, amounts) {
+    any Grab.read(_) returned grab {
+      grab.has_bins(unmixer.edges) and identical(amounts, grab.amounts)
+    }
+  }
+
+  // A line that can't be read is refused. Any other has the status that its own grab earned.
+  claim every Grab.read(_) failed e { result.status is :refused and result.grab == e.name }
+  claim Grab.read failed _ or Unmixer.unmix called
+  claim before Unmixer.unmix(_, unmixed) {
+    any Grab.read(_) returned grab { identical(unmixed, grab) }
+  }
+
+  claim every Unmixer.unmix(_, _) returned outcome {
+    (result.status is :unmixed) == (outcome is :unmixed(_))
+      and (result.status is :refused) == (outcome is :refused(_))
   }
 
   grab = Grab.read(line) catch e {

@@ -22,6 +22,14 @@ pub type Outcome = unmixed(Mix) | refused(Text) | failed(Text)
 
 // Only main's own task may call this.
 pub fn Unmixer.open(path: Path) -> Unmixer {
+  claim if succeeds {
+    any Solver.read_catalog(_) returned catalog {
+      identical(result.edges, catalog.edges)
+        and result.names.size == catalog.names.size
+        and every i, name in result.names { name.bytes == catalog.names[i] }
+    }
+  }
+
   file = grants.readable(path)
   catalog = Solver.read_catalog(file) catch e { fail BadFile { reason: e.message } }
   names = catalog.names.map(name => {
@@ -40,6 +48,13 @@ fn Unmixer.solve(self, amounts: [F64]) -> Outcome {
     any EndMembers.fit(_, _) returned :ok(some(fit)) { identical(mix, Mix.of(fit)) }
   }
 
+  // A valid fit is never thrown away, and only the solver's own "no fit" is blamed on the grab.
+  claim EndMembers.fit.calls.size == 1
+  claim every EndMembers.fit(_, _) returned reply {
+    (result is :unmixed(_)) == (reply is :ok(some(fit)) and fit.proportions.size == @names.size)
+      and (result is :refused(_)) == (reply is :ok(none))
+  }
+
   match @members.fit(amounts) {
     :ok(some(fit)) if fit.proportions.size == @names.size => :unmixed(Mix.of(fit))
     :ok(some(_)) | :malformed => :failed("the solver's answer isn't valid")
@@ -53,6 +68,10 @@ fn Unmixer.solve(self, amounts: [F64]) -> Outcome {
 // Returns none if `solve` panics, as it does if the library crashes, can't be rebuilt or breaks one
 // of its guarded claims. The runtime logs which it was.
 fn Unmixer.try_solve(self, amounts: [F64]) -> Outcome? {
+  claim if result is some(outcome) {
+    any Unmixer.solve(_, _) returned solved { identical(outcome, solved) }
+  }
+
   tasks.isolated(() => @solve(amounts)) catch tasks.StopReport(_) { none }
 }
 
@@ -65,6 +84,16 @@ pub fn Unmixer.unmix(self, grab: Grab) -> Outcome {
   claim if result is :unmixed(mix) { mix.shares.size == @names.size }
   claim if result is :unmixed(mix) {
     any Unmixer.solve(_, _) returned :unmixed(solved) { identical(mix, solved) }
+  }
+
+  // The first try that isn't stopped decides, and a grab only fails for a stop after two of them.
+  claim every Unmixer.try_solve(_, _) returned tried {
+    if tried is some(outcome) { identical(result, outcome) }
+  }
+
+  claim Unmixer.try_solve.calls.size <= 2
+  claim if Unmixer.try_solve called and not Unmixer.try_solve returned some(_) {
+    result is :failed(_) and Unmixer.try_solve.calls.size == 2
   }
 
   if grab.refusal(@edges) is some(refusal) { return :refused(refusal.message()) }
