@@ -41,6 +41,43 @@ test "a refused grab is named, and the service goes on" with scenarios {
   })
 }
 
+table Line | text: Str {
+  empty    | ""
+  blank    | " \t\r"
+  fine     | `{"grab":"F","edges":[1,2,3,4],"amounts":[2,0,0]}`
+  coarse   | `{"grab":"C","edges":[1,2,3,4],"amounts":[0,0,2]}`
+  zeros    | `{"grab":"Z","edges":[1,2,3,4],"amounts":[0,0,0]}`
+  comment  | "# G1"
+}
+
+// The answer's fields after its line number, or none if the line gets no answer.
+table answer_fields(line: Line) -> Str? {
+  :empty or :blank => none
+  :fine            => `"grab":"F","status":"unmixed","ppm":{"fine":1000000,"coarse":0},"residual":0`
+  :coarse          => `"grab":"C","status":"unmixed","ppm":{"fine":0,"coarse":1000000},"residual":0`
+  :zeros           => `"grab":"Z","status":"refused","reason":"all of its amounts are zero"`
+  :comment         => `"status":"refused","reason":"must be JSON, but has a syntax error at byte 0"`
+}
+
+// The claims on `serve` begin once the input has been split into lines. This covers the splitting.
+test "each line that isn't blank is answered once, in order" (
+  sent: List<Line>,
+  is_windows: Bool,
+  is_last_line_ended: Bool,
+) with scenarios {
+  ending = if is_windows { "\r\n" } else { "\n" }
+  input = sent.map(line => line.text).join(ending) + if is_last_line_ended { ending } else { "" }
+  var stdout = ""
+  for at, line in sent {
+    if answer_fields(line) is some(fields) { stdout.add("\{\"line\":{at + 1},{fields}}\n") }
+  }
+
+  exit_code: u8 = if sent.any(line => line is :zeros | :comment) { 1 } else { 0 }
+  with_tool(() => {
+    expect run_command("testdata/gap.txt", input: input) == CommandResult { exit_code, stdout }
+  })
+}
+
 test "the service doesn't start with a bad end-member file" with scenarios {
   stderr = "unmix: testdata/bad/zeros.txt: line 2: amounts can't be negative, or all zero\n"
   with_tool(() => {

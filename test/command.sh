@@ -22,5 +22,10 @@ grep -qF '{"line":2,"grab":"G2","status":"refused"' out
 expect_exit 2 "$PROGRAM" missing.txt < grabs
 grep -qxF 'unmix: missing.txt: No such file or directory' err
 
+expect_exit 3 "$PROGRAM" members.txt < .
+grep -qF "unmix: can't read the grabs" err
+
+expect_exit 2 "$PROGRAM" < grabs
+
 expect_exit 0 "$PROGRAM" --help
 grep -qF END_MEMBERS out
