@@ -56,7 +56,6 @@ proof fn share_is_close(share: Int, weight: Int, total: Int, part: F64) {
 
   claim (F64(share) - part * 1e6).abs() <= 1.01
 
-  prove (1 << 62) - (1 << 35) <= total <= (1 << 62) + (1 << 35)
   prove (share - 1) * total <= weight * 1_000_000 <= (share + 1) * total
   prove (share - 1) * (1 << 62) - (1 << 55)
     <= weight * 1_000_000
