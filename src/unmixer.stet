@@ -1,5 +1,6 @@
 // Unmixes grabs into the end members of one file, and outlives crashes of the C library.
 
+import glue
 import grants
 import reopen
 import tasks
@@ -31,7 +32,13 @@ pub fn Unmixer.open(path: Path) -> Unmixer {
   }
 
   file = grants.readable(path)
-  catalog = Solver.read_catalog(file) catch e { fail BadFile { reason: e.message } }
+  catalog = tasks.isolated(() => Solver.read_catalog(file)) catch failure {
+    match failure {
+      glue.LibraryError(e) => fail BadFile { reason: e.message }
+      tasks.StopReport(_) => fail BadFile { reason: "the solver crashed while reading it" }
+    }
+  }
+
   names = catalog.names.map(name => {
     copy (name.utf8() else fail BadFile { reason: "an end member's name isn't UTF-8" })
   })

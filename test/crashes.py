@@ -91,3 +91,11 @@ assert "from members.txt: it has changed since the service started" in Path("log
 # A last crash doesn't spoil the exit, whose code says that some grabs failed.
 service.crash()
 assert service.finish() == 1
+
+# A crash while it first reads the file means that it couldn't start. A pipe keeps it reading.
+os.mkfifo("pipe")
+service = Service("pipe")
+with open("pipe", "w"):
+    service.crash()
+    assert service.finish() == 2
+assert "unmix: pipe: the solver crashed while reading it" in Path("log").read_text()
