@@ -81,7 +81,7 @@ fn serve(unmixer: Unmixer) -> Bool {
 }
 
 fn main() -> u8 {
-  claim not Unmixer.open returned _ or serve called
+  claim cli.read<Options> failed _ or Unmixer.open failed _ or serve called
   claim every serve(_) returned all_unmixed {
     result == if all_unmixed { 0 } else { 1 }
   }

@@ -20,7 +20,7 @@ const two_to_the_62 = 4_611_686_018_427_387_904.0
 fn to_fixed_point(proportion: F64) -> Int {
   require 0.0 <= proportion <= 1.0
 
-  claim F64(result) == (proportion * two_to_the_62).floor()
+  claim (proportion * two_to_the_62).to_int() == result
   claim stands_for(result, proportion)
 
   (proportion * fixed_point_one).to_int() else panic("a proportion is at most 1")
@@ -31,7 +31,7 @@ fn weights_of(proportions: [F64]) -> List<Int> {
 
   claim result.size == proportions.size
   claim every i, part in proportions {
-    F64(result[i]) == (part * two_to_the_62).floor() and stands_for(result[i], part)
+    (part * two_to_the_62).to_int() == result[i] and stands_for(result[i], part)
   }
 
   proportions.map(part => to_fixed_point(part))
