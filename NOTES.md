@@ -35,6 +35,8 @@
   grabs may share a name.
 - An end member's name is UTF-8, has no `#`, isn't `edges`, and is unique in its file.
 - After a crash or an invalid answer, the grab is tried once more, and then answered as failed.
+- A crash of the library while the service is starting isn't retried. The exit code is 2 during the
+  first read of the file, and 101 during the load that follows it.
 - A fit that takes over a minute is answered as failed. A library that hangs isn't restarted until
   its process is killed.
 - A change to the end-member file takes effect only when the service is restarted. Changing its

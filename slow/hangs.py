@@ -2,6 +2,8 @@
 """Hangs the C library under the built program, $PROGRAM. It takes two minutes.
 
     stet build && PROGRAM=tmp/main slow/hangs.py
+
+Keep its shell open meanwhile, since the kernel resumes a stopped process whose group is orphaned.
 """
 import os
 import signal
