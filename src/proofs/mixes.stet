@@ -56,7 +56,11 @@ proof fn share_is_close(share: Int, weight: Int, total: Int, part: F64) {
 
   claim (F64(share) - part * 1e6).abs() <= 1.01
 
+  // A share is within one of its quota.
   prove (share - 1) * total <= weight * 1_000_000 <= (share + 1) * total
+
+  // The total is within 2^35 of 2^62, and a share is below 2^20, so using 2^62 is off by under
+  // 2^55.
   prove (share - 1) * (1 << 62) - (1 << 55)
     <= weight * 1_000_000
     <= (share + 1) * (1 << 62) + (1 << 55)
