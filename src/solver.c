@@ -2,6 +2,7 @@
 // files: emfit
 // cc: -Iemfit emfit/common.c emfit/fit.c emfit/load.c -lm
 #include <errno.h>
+#include <limits.h>
 #include <stdio.h>
 #include <stdlib.h>
 #include <string.h>
@@ -9,10 +10,10 @@
 #include "stet.h"
 
 // Returns the file's set, or NULL with the reason in `problem`.
-static emfit_set *load(Text file, Text *problem) {
+static emfit_set *load(const char *path, Text *problem) {
   emfit_set *set;
   size_t line;
-  emfit_status status = emfit_load(file.data, &set, &line);
+  emfit_status status = emfit_load(path, &set, &line);
   if (status == EMFIT_OK) return set;
 
   const char *reason = status == EMFIT_UNREADABLE ? strerror(errno) : emfit_message(status);
@@ -23,11 +24,16 @@ static emfit_set *load(Text file, Text *problem) {
 }
 
 static StetOutcome solver_read_catalog(Text file, StetOutcome ok(Catalog result)) {
+  char path[PATH_MAX];
+  if (!realpath(file.data, path)) return stet_fail("%s", strerror(errno));
+
   Text problem;
-  emfit_set *set = load(file, &problem);
+  emfit_set *set = load(path, &problem);
   if (!set) return stet_fail("%.*s", (int)problem.size, problem.data);
 
-  Catalog catalog = {.fingerprint = emfit_fingerprint(set)};
+  Catalog catalog = {0};
+  catalog.source.real_path = stet_bytes(path, strlen(path));
+  catalog.source.fingerprint = emfit_fingerprint(set);
   stet_append(&catalog.edges, set->edges, set->bins + 1);
   for (size_t i = 0; i < set->members; i++) {
     stet_push(&catalog.names, stet_bytes(set->names[i], strlen(set->names[i])));
@@ -36,14 +42,17 @@ static StetOutcome solver_read_catalog(Text file, StetOutcome ok(Catalog result)
   return ok(catalog);
 }
 
-static EndMembers *solver_EndMembers_load(Text file, uint64_t fingerprint) {
+static EndMembers *solver_EndMembers_load(Source source) {
+  char path[PATH_MAX];
+  snprintf(path, sizeof path, "%.*s", (int)source.real_path.size, source.real_path.data);
+
   Text problem = stet_string("it has changed since the service started");
-  emfit_set *set = load(file, &problem);
-  if (set && emfit_fingerprint(set) == fingerprint) return (EndMembers *)set;
+  emfit_set *set = load(path, &problem);
+  if (set && emfit_fingerprint(set) == source.fingerprint) return (EndMembers *)set;
 
   // Returning a failure would leave this process running, and its sandbox can't open a file that
   // was put in place after it started. The next attempt needs a new one to see a restored file.
-  fprintf(stderr, "unmix: can't rebuild the solver from %s: %.*s\n", file.data, (int)problem.size,
+  fprintf(stderr, "unmix: can't rebuild the solver from %s: %.*s\n", path, (int)problem.size,
           problem.data);
   _Exit(EXIT_FAILURE);
 }

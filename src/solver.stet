@@ -6,8 +6,12 @@ import grants
 // The end-member set that the library has loaded.
 pub foreign type EndMembers
 
+// Where a file really is, with no links on the way, and a hash of its end members. The sandbox only
+// lets the library read the place that the file's name led to at the start.
+pub data Source { real_path: List<u8>, fingerprint: u64 }
+
 // What a file holds, apart from its curves. The names are bytes, since the file may not be UTF-8.
-pub data Catalog { names: List<List<u8>>, edges: List<F64>, fingerprint: u64 }
+pub data Catalog { names: List<List<u8>>, edges: List<F64>, source: Source }
 
 // There's a proportion for each end member, in the catalog's order.
 pub data Fit { proportions: List<F64>, residual: F64 }
@@ -15,8 +19,8 @@ pub data Fit { proportions: List<F64>, residual: F64 }
 pub port Solver {
   read_catalog(file: grants.Readable) readonly -> Catalog fails glue.LibraryError
 
-  // Ends the library's process, as a crash would, unless the file still has this fingerprint.
-  EndMembers.load(file: grants.Readable, fingerprint: u64) -> EndMembers
+  // Ends the library's process, as a crash would, unless the file still has its fingerprint.
+  EndMembers.load(source: Source) -> EndMembers
 
   // The answer is none if the best fit uses no end member at all, and so has no proportions.
   // A fit takes microseconds, so the time limit only matters if the library hangs.

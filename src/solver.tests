@@ -47,8 +47,7 @@ test "a folder is refused" {
 }
 
 fn load(path: Path) -> EndMembers {
-  file = grants.readable(path)
-  EndMembers.load(file, Solver.read_catalog(file).fingerprint)
+  EndMembers.load(Solver.read_catalog(grants.readable(path)).source)
 }
 
 fn shelf() -> EndMembers { load("testdata/shelf.txt") }

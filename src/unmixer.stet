@@ -45,7 +45,7 @@ pub fn Unmixer.open(path: Path) -> Unmixer {
 
   // After a crash, this load is repeated with the same fingerprint. So a rebuilt library has the
   // same curves as the first one, or isn't used.
-  members = reopen.after_crash(() => EndMembers.load(file, catalog.fingerprint))
+  members = reopen.after_crash(() => EndMembers.load(catalog.source))
   Unmixer { members, names, edges: catalog.edges }
 }
 

@@ -86,7 +86,7 @@ for changed in [*changed_files(), "nonsense\n", None]:
     replace_members(MEMBERS)
     assert service.ask(GRAB) == first
 
-assert "from members.txt: it has changed since the service started" in Path("log").read_text()
+assert f"from {members.resolve()}: it has changed since the service started" in Path("log").read_text()
 
 # A last crash doesn't spoil the exit, whose code says that some grabs failed.
 service.crash()
