@@ -1,5 +1,6 @@
 #!/usr/bin/env python3
 """Kills the C library under the built program, $PROGRAM, and checks that its answers stay the same."""
+import fcntl
 import os
 import signal
 import time
@@ -92,10 +93,13 @@ assert f"from {members.resolve()}: it has changed since the service started" in 
 service.crash()
 assert service.finish() == 1
 
-# A crash while it first reads the file means that it couldn't start. A pipe keeps it reading.
-os.mkfifo("pipe")
-service = Service("pipe")
-with open("pipe", "w"):
+# A crash while it first reads the file means that it couldn't start. A lease on the file
+# keeps the library waiting to open it, and the kernel sends SIGIO once it has tried.
+signal.pthread_sigmask(signal.SIG_BLOCK, [signal.SIGIO])
+with members.open() as leased:
+    fcntl.fcntl(leased, fcntl.F_SETLEASE, fcntl.F_WRLCK)
+    service = Service(members)
+    signal.sigwait([signal.SIGIO])
     service.crash()
     assert service.finish() == 2
-assert "unmix: pipe: the solver crashed while reading it" in Path("log").read_text()
+assert "unmix: members.txt: the solver crashed while reading it" in Path("log").read_text()
