@@ -1,0 +1,26 @@
+#!/usr/bin/env python3
+"""Gives the built program, $PROGRAM, end members that it couldn't read again after a crash."""
+import os
+import subprocess
+from pathlib import Path
+
+MEMBERS = "edges 1 2 3 4\nfine 1 0 0\ncoarse 0 0 1\n"
+
+
+def expect_refused(path, **options):
+    """Only a hang takes as long as this time limit."""
+    ended = subprocess.run([os.environ["PROGRAM"], path], input=MEMBERS, text=True, capture_output=True,
+                           timeout=20, **options)
+    message = f"unmix: {path}: it has to be an ordinary file, to be read again after a crash\n"
+    assert (ended.returncode, ended.stdout, ended.stderr) == (2, "", message), ended
+
+
+# Another program writes the end members to a named pipe, once.
+Path("members.txt").write_text(MEMBERS)
+os.mkfifo("pipe")
+writer = subprocess.Popen(["cp", "members.txt", "pipe"])
+try:
+    expect_refused("pipe")
+finally:
+    writer.kill()
+    writer.wait()
