@@ -1,6 +1,7 @@
 #!/usr/bin/env python3
 """Gives the built program, $PROGRAM, end members that it couldn't read again after a crash."""
 import os
+import socket
 import subprocess
 from pathlib import Path
 
@@ -24,3 +25,17 @@ try:
 finally:
     writer.kill()
     writer.wait()
+
+# The same goes for any pipe or socket, however it's named.
+with socket.socket(socket.AF_UNIX) as listener:
+    listener.bind("socket")
+    for name in ["pipe", "socket"]:
+        os.symlink(name, f"link_to_{name}")
+        expect_refused(name)
+        expect_refused(f"link_to_{name}")
+
+expect_refused("/dev/stdin")
+
+# This is what a shell passes for <(cat members.txt).
+with subprocess.Popen(["cat", "members.txt"], stdout=subprocess.PIPE) as cat:
+    expect_refused(f"/dev/fd/{cat.stdout.fileno()}", pass_fds=[cat.stdout.fileno()])
