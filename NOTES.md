@@ -41,5 +41,6 @@
   its process is killed.
 - A change to the end-member file takes effect only when the service is restarted. Changing its
   comments or spacing doesn't stop a rebuild.
+- The end-member file can't be a pipe or a socket, since it's read again after a crash.
 - Links to the end-member file are followed once, at the start. A rebuild reads the place that they
   led to, whatever has become of them since.

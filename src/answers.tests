@@ -1,3 +1,8 @@
+import system { FakeDisk }
+
+// The library reads the real testdata/, so this disk can be empty.
+with Fs, Disk, FileInfo, FileControl = FakeDisk.new()
+
 test "a damaged line gets one line of JSON, and never troubles the solver" (
   position: u8,
   byte: u8?,

@@ -2,6 +2,7 @@
 
 import glue
 import grants
+import io
 import reopen
 import tasks
 import ./grabs { Grab }
@@ -21,6 +22,12 @@ pub data BadFile { reason: Text }
 // A refusal is the grab's fault. A failure is the solver's, so the grab can be sent again.
 pub type Outcome = unmixed(Mix) | refused(Text) | failed(Text)
 
+// Whether it can only be read once, like a pipe. The library reports a missing file or a folder.
+fn is_stream(path: Path) -> Bool {
+  stat = io.stat(path) catch e { fail BadFile { reason: "{e.reason}" } }
+  stat is some(found) and found.kind is not :file | :folder
+}
+
 // Only main's own task may call this.
 pub fn Unmixer.open(path: Path) -> Unmixer {
   claim if succeeds {
@@ -29,6 +36,10 @@ pub fn Unmixer.open(path: Path) -> Unmixer {
         and result.names.size == catalog.names.size
         and every i, name in result.names { name.bytes == catalog.names[i] }
     }
+  }
+
+  if is_stream(path) {
+    fail BadFile { reason: "it has to be an ordinary file, to be read again after a crash" }
   }
 
   file = grants.readable(path)

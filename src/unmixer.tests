@@ -1,6 +1,10 @@
 import glue
 import sim
+import system { FakeDisk }
 import ./solver { Fit, Solver }
+
+// The library reads the real testdata/, so this disk can be empty.
+with Fs, Disk, FileInfo, FileControl = FakeDisk.new()
 
 fn gap() -> Unmixer { Unmixer.open("testdata/gap.txt") }
 

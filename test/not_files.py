@@ -13,7 +13,10 @@ def expect_refused(path, **options):
     ended = subprocess.run([os.environ["PROGRAM"], path], input=MEMBERS, text=True, capture_output=True,
                            timeout=20, **options)
     message = f"unmix: {path}: it has to be an ordinary file, to be read again after a crash\n"
-    assert (ended.returncode, ended.stdout, ended.stderr) == (2, "", message), ended
+
+    # Stet's runtime has a note of its own about a path that it can't grant to the sandbox.
+    note = f"src/solver: it can't use {path}, which didn't exist when the program started\n"
+    assert (ended.returncode, ended.stdout, ended.stderr.removeprefix(note)) == (2, "", message), ended
 
 
 # Another program writes the end members to a named pipe, once.
