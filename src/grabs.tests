@@ -11,6 +11,18 @@ test "a line that isn't a grab is still named if it can be" {
   }
 }
 
+test "a grab whose last bin is open-ended, as Python writes it, is named" {
+  expect Grab.read(`{"grab":"G1","edges":[1,Infinity],"amounts":[1]}`) fails Unreadable {
+    name: some("G1"),
+    ..,
+  }
+}
+
+test "a lab's other fields may repeat" {
+  expect Grab.read(`{"grab":"G1","note":"shelly","note":"wet","edges":[1,2],"amounts":[1]}`)
+    == Grab { name: "G1", edges: [1.0, 2.0], amounts: [1.0] }
+}
+
 test "a grab needs a name" {
   name = each("", `"grab":" ",`, `"grab":7,`)
   expect Grab.read("\{" + name + `"edges":[1,2],"amounts":[1]}`) fails Unreadable { .. }
