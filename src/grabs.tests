@@ -23,6 +23,38 @@ test "a lab's other fields may repeat" {
     == Grab { name: "G1", edges: [1.0, 2.0], amounts: [1.0] }
 }
 
+// What a lab's software might write as a field's value.
+table Value   | json: [u8]               | is_strict: Bool {
+  number      | `1e999`                  | true
+  null        | `null`                   | true
+  other_grab  | `{"grab":"G2"}`          | true
+  repeats     | `[{"at":1,"at":2}]`      | true
+  nan         | `[1,NaN]`                | false
+  infinities  | `[-Infinity,0,Infinity]` | false
+  extra_comma | `[1,2,]`                 | false
+  latin1      | ['"', 0xb5, 'm', '"']    | false
+}
+
+type Field = edges | amounts | note | depth
+
+// Each of these fields is added to a good grab's, either before them or after.
+test "whatever else a line has, its grab is named, and other fields that are JSON are ignored" (
+  added: List<(Field, Value, Bool)>,
+) {
+  var fields = copy `"grab":"G1","edges":[1,2],"amounts":[1]`.bytes
+  for (field, value, is_first) in added {
+    text = concat(["\"{field.name}\":", value.json])
+    fields = if is_first { concat([text, ",", fields]) } else { concat([fields, ",", text]) }
+  }
+
+  line = concat(["\{", fields, "}"])
+  if added.all(((field, value, _)) => field is :note | :depth and value.is_strict) {
+    expect Grab.read(line) == Grab { name: "G1", edges: [1.0, 2.0], amounts: [1.0] }
+  } else {
+    expect Grab.read(line) fails Unreadable { name: some("G1"), .. }
+  }
+}
+
 test "a grab needs a name" {
   name = each("", `"grab":" ",`, `"grab":7,`)
   expect Grab.read("\{" + name + `"edges":[1,2],"amounts":[1]}`) fails Unreadable { .. }
