@@ -12,11 +12,19 @@ Grab is Json { name as "grab" }
 // A line that isn't a grab. It has the name if that much could be read.
 pub data Unreadable { name: Text?, reason: Text }
 
-pub fn Grab.read(line: [u8]) -> Grab {
-  document = json.parse(line) catch e { fail Unreadable { name: none, reason: "{e}" } }
+// A lab's other fields may repeat, or nest to any depth. `decode` refuses a repeat of a Grab's own.
+const parse_options = json.Options { allow_duplicates: true, keep_deeper_raw: true }
 
-  document.root().decode<Grab>(accepts_non_finite: false) catch e {
-    fail Unreadable { name: document.at("grab").as_text(), reason: "{e}" }
+// Finds the name even in a line that's not quite JSON, such as one with a NaN or a Latin-1 µ.
+fn name_in(line: [u8]) -> Text? {
+  mended = json.make_strict(line.utf8_lossy(), :null)
+  document = json.parse_with(mended, parse_options) catch _ { return none }
+  document.at("grab").as_text()
+}
+
+pub fn Grab.read(line: [u8]) -> Grab {
+  json.parse_with(line, parse_options).root().decode<Grab>(accepts_non_finite: false) catch e {
+    fail Unreadable { name: name_in(line), reason: "{e}" }
   }
 }
 

@@ -60,10 +60,14 @@ test "a grab needs a name" {
   expect Grab.read("\{" + name + `"edges":[1,2],"amounts":[1]}`) fails Unreadable { .. }
 }
 
-test "a line that isn't one JSON object with distinct fields is refused" {
-  line =
-    each(`G1,1,2`, `[]`, `{"grab":"G1"`, `{"grab":"G1","edges":[],"edges":[1,2],"amounts":[1]}`)
-  expect Grab.read(line) fails Unreadable { name: none, .. }
+test "a line that isn't one JSON object is refused" {
+  expect Grab.read(each(`G1,1,2`, `[]`, `{"grab":"G1"`)) fails Unreadable { name: none, .. }
+}
+
+test "a grab's own fields can't repeat" {
+  repeated = each(`"edges":[]`, `"amounts":[1]`, `"grab":"G0"`, `"\u0065dges":[1,2]`)
+  line = "\{" + repeated + `,"grab":"G1","edges":[1,2],"amounts":[1]}`
+  expect Grab.read(line) fails Unreadable { name: some("G1"), .. }
 }
 
 fn verdict(edges: [F64], amounts: [F64]) -> Text {
