@@ -43,7 +43,9 @@ fn Answer.of(line: Int, grab: Str, outcome: Outcome, names: Names) -> Answer {
 }
 
 pub fn answer(unmixer: Unmixer, line_number: Int, line: [u8]) -> Answer {
-  claim (result.status is :unmixed) == (result.ppm is not none and result.residual is not none)
+  claim (result.status is :unmixed) == (result.ppm is not none)
+  claim (result.status is :unmixed) == (result.residual is not none)
+  claim (result.status is :unmixed) == (result.reason is none)
   claim if result.ppm is some(ppm) {
     ppm.values().sum() == 1_000_000 and every share in ppm.values() { share >= 0 }
   }

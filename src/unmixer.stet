@@ -38,6 +38,12 @@ pub fn Unmixer.open(path: Path) -> Unmixer {
     }
   }
 
+  // The curves that are loaded are those of the one reading that gave the names and the edges.
+  claim Solver.read_catalog.calls.size <= 1
+  claim before EndMembers.load(source) {
+    any Solver.read_catalog(_) returned catalog { identical(source, catalog.source) }
+  }
+
   if is_stream(path) {
     fail BadFile { reason: "it has to be an ordinary file, to be read again after a crash" }
   }
@@ -94,8 +100,11 @@ fn Unmixer.try_solve(self, amounts: [F64]) -> Outcome? {
 }
 
 pub fn Unmixer.unmix(self, grab: Grab) -> Outcome {
-  claim if not grab.has_bins(@edges) { result is :refused(_) and EndMembers.fit never called }
-  claim if grab.has_bins(@edges) and grab.is_distribution() { Unmixer.try_solve called }
+  claim if grab.has_bins(@edges) and grab.is_distribution() {
+    Unmixer.try_solve called
+  } else {
+    result is :refused(_) and EndMembers.fit never called
+  }
 
   // Nothing is resampled: the solver only sees the amounts as they were sent.
   claim before EndMembers.fit(_, amounts) { identical(amounts, grab.amounts) }
