@@ -2,17 +2,28 @@
 ## Open questions
 - **Should the fit itself be held to a sum of one?** SPEC.md asks for a nonnegative fit, so the
   solver's weights are free to sum to anything, and are scaled to proportions afterward. The
-  residual is that of the fit before scaling. A fit that's held to one would give somewhat different
-  proportions for a grab that fits badly.
+  residual is that of the fit before scaling. A fit that's held to one would give other proportions
+  for a grab that fits badly: 375000 and 625000, not 333333 and 666667, for amounts of 1, 1 and 2
+  with testdata/gap.txt.
 - **What if the end-member file is changed while the service runs, and the library then crashes?**
   Rebuilding from it would change the proportions, so the rebuild is refused. Each grab is answered
-  as failed until the file is put back or the service is restarted.
+  as failed until the file is put back or the service is restarted. The same happens if the real
+  file or its folder is moved, removed or replaced by a link, as when a deployment deletes the old
+  version. Rebuilding from a copy in memory would always work, but SPEC.md says to use the file.
 - **Should end members that can't be told apart be refused?** If one curve is a copy or a mix of
   others, several sets of proportions fit equally well. The file is accepted, and the service gives
   one of those sets, always the same one for the same grab. Floats have the same effect on curves
   that differ by less than about one part in a million: a trace of one may be given to another.
+  With 2,000 bins, that already happens at one part in a million.
 - **Should a grab that barely overlaps the end members be refused?** It's unmixed, however little
-  of it they explain, and its residual shows how bad the fit is.
+  of it they explain, and **its residual may not look bad.** A grab that's spread evenly over 50
+  bins that no end member reaches, with a trace in a bin of silt, is reported as all silt with a
+  residual of 0.14. Dividing the residual by the grab's own length would make that 1.
+- **Should a library that hangs be restarted?** SPEC.md only asks that of a crash. While it's hung,
+  each grab waits a minute and fails. To end that, kill its process, whose path has `stet-loader`.
+  Killing the process between it and the service, which has the service's name, ends the service.
+- **Should the end-member file need a last newline?** It doesn't, so a file that was cut short inside
+  its last number is accepted, and gives other proportions.
 
 ## Rules that must always hold
 1. A grab's proportions are whole parts per million, are never negative, and sum to exactly one
@@ -39,11 +50,14 @@
 - An end member's name is UTF-8, has no `#`, isn't `edges`, and is unique in its file.
 - After a crash or an invalid answer, the grab is tried once more, and then answered as failed.
 - A crash of the library while the service is starting isn't retried. The exit code is 2 during the
-  first read of the file, and 101 during the load that follows it.
-- A fit that takes over a minute is answered as failed. A library that hangs isn't restarted until
-  its process is killed.
+  first read of the file, and 101 during the load that follows it. It's also 101 if the end members
+  change between the two.
+- A fit that takes over a minute, counting any rebuild, is answered as failed.
+- If standard input is a file, what's added to it after the start isn't read. Pipe in `tail -f` to
+  follow one.
 - A change to the end-member file takes effect only when the service is restarted. Changing its
   comments or spacing doesn't stop a rebuild.
 - The end-member file can't be a pipe or a socket, since it's read again after a crash.
+- The end-member file's path, as it's given, has to be UTF-8.
 - Links to the end-member file are followed once, at the start. A rebuild reads the place that they
   led to, whatever has become of them since.
