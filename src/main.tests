@@ -41,6 +41,22 @@ test "a refused grab is named, and the service goes on" with scenarios {
   })
 }
 
+test "a null is refused with no advice for programmers" with scenarios {
+  input = lines([
+    `{"grab":"G1","edges":null,"amounts":[1,0,1]}`,
+    `{"grab":"G2","edges":[1,2,3,4],"amounts":null}`,
+    `{"grab":"G3","edges":[1,2,3,4],"amounts":[1,null,1]}`,
+  ])
+  stdout = lines([
+    `{"line":1,"grab":"G1","status":"refused","reason":"\"edges\": is null"}`,
+    `{"line":2,"grab":"G2","status":"refused","reason":"\"amounts\": is null"}`,
+    `{"line":3,"grab":"G3","status":"refused","reason":"\"amounts[1]\": is null"}`,
+  ])
+  with_tool(() => {
+    expect run_command("testdata/gap.txt", input: input) == CommandResult { exit_code: 1, stdout }
+  })
+}
+
 table Line | text: Str {
   empty    | ""
   blank    | " \t\r"
