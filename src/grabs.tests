@@ -55,6 +55,39 @@ test "whatever else a line has, its grab is named, and other fields that are JSO
   }
 }
 
+type Kind = null | flag | number | text | list | object
+
+table example_of(kind: Kind) -> Str {
+  :null   => `null`
+  :flag   => `true`
+  :number => `7`
+  :text   => `"G1"`
+  :list   => `[7]`
+  :object => `{"at":7}`
+}
+
+// Each place that a grab has a value, in a line that's good apart from what replaces the `_`.
+table Place | path: Str    | kind: Kind | noun: Str  | line: Str {
+  name      | "grab"       | :text      | "a string" | `{"grab":_,"edges":[1],"amounts":[1]}`
+  edges     | "edges"      | :list      | "a list"   | `{"grab":"G1","edges":_,"amounts":[1]}`
+  amounts   | "amounts"    | :list      | "a list"   | `{"amounts": _,"grab":"G1","edges":[1]}`
+  edge      | "edges[1]"   | :number    | "a number" | `{"grab":"G1","edges":[1,_],"amounts":[1]}`
+  amount    | "amounts[0]" | :number    | "a number" | `{"grab":"G1","edges":[1],"amounts":[_]}`
+}
+
+// These words come from std, so this also notices if a new version of it changes them.
+test "a value of the wrong kind is refused with where it is and what's wrong, and no more" {
+  place = each(Place.all)
+  kind = each(Kind.all.filter(other => other != place.kind))
+  fault = if kind is :null { "is null" } else { "must be {place.noun}" }
+  _ = Grab.read(place.line.replace("_", example_of(kind))) catch e {
+    expect e.reason == "\"{place.path}\": {fault}"
+    return
+  }
+
+  panic("the grab was read")
+}
+
 test "a grab needs a name" {
   name = each("", `"grab":" ",`, `"grab":7,`)
   expect Grab.read("\{" + name + `"edges":[1,2],"amounts":[1]}`) fails Unreadable { .. }
