@@ -44,6 +44,8 @@
 - A line that can't be read is refused by its line number, and by its name if that could be read.
   NaN, Infinity, a comment, a last comma or text that isn't UTF-8 gets a line refused, in any field,
   but doesn't hide its name. A line that's cut short has no name, and a name has to be a string.
+- A null in place of a grab's name, edges or amounts, or among them, is refused with only its place,
+  as in `"edges": is null`.
 - A grab that repeats `grab`, `edges` or `amounts` is refused, by its last name.
 - Blank lines get no answer, but count in line numbers. A grab's other JSON fields are ignored, and
   grabs may share a name.
