@@ -21,6 +21,63 @@ test "a grab is answered while the input is still open" with scenarios {
   })
 }
 
+fn grab_line(name: Str, amounts: [Int]) -> Text {
+  edges = List.filled_by(amounts.size + 1, at => at + 1)
+  json.object().put("grab", name).ints("edges", edges).ints("amounts", amounts).finish() + "\n"
+}
+
+test "a broad grab that nothing explains has a small residual, but shows as unexplained"
+    with scenarios {
+  input = grab_line("broad", List.filled_by(51, bin => if bin == 0 { 1 } else { 2 }))
+  stdout = lines([
+    `{"line":1,"grab":"broad","status":"unmixed","ppm":{"silt":1000000},`
+      + `"residual":0.1400211447894154,"unexplained":990099}`,
+  ])
+  with_tool(() => {
+    expect run_command("testdata/one_of_51_bins.txt", input: input)
+      == CommandResult { exit_code: 0, stdout }
+  })
+}
+
+test "what's unexplained is in whole parts per million, and only in an unmixed answer"
+    with scenarios {
+  input = grab_line("G1", [1, 1, 2])
+    + grab_line("G2", [1, 0, 3])
+    + grab_line("G3", [1, 4, 1])
+    + grab_line("G4", [1, 9999, 0])
+    + grab_line("G5", [0, 1, 0])
+  stdout = lines([
+    `{"line":1,"grab":"G1","status":"unmixed","ppm":{"fine":333333,"coarse":666667},`
+      + `"residual":0.25,"unexplained":250000}`,
+    `{"line":2,"grab":"G2","status":"unmixed","ppm":{"fine":250000,"coarse":750000},`
+      + `"residual":0,"unexplained":0}`,
+    `{"line":3,"grab":"G3","status":"unmixed","ppm":{"fine":500000,"coarse":500000},`
+      + `"residual":0.6666666666666666,"unexplained":666667}`,
+    `{"line":4,"grab":"G4","status":"unmixed","ppm":{"fine":1000000,"coarse":0},`
+      + `"residual":0.9999000000000001,"unexplained":999900}`,
+    `{"line":5,"grab":"G5","status":"refused","reason":"no end member has grains of its sizes"}`,
+  ])
+  with_tool(() => {
+    expect run_command("testdata/gap.txt", input: input) == CommandResult { exit_code: 1, stdout }
+  })
+}
+
+// G1's fit is 0.9 and 0.3 in the first two bins, and G2's is 0.3 and 0.1.
+test "a bin that has less in the grab than in the fit adds nothing to what's unexplained"
+    with scenarios {
+  input = grab_line("G1", [1, 0, 0]) + grab_line("G2", [0, 1, 0])
+  stdout = lines([
+    `{"line":1,"grab":"G1","status":"unmixed","ppm":{"mud":1000000},`
+      + `"residual":0.31622776601683794,"unexplained":100000}`,
+    `{"line":2,"grab":"G2","status":"unmixed","ppm":{"mud":1000000},`
+      + `"residual":0.9486832980505139,"unexplained":900000}`,
+  ])
+  with_tool(() => {
+    expect run_command("testdata/lone_mud.txt", input: input)
+      == CommandResult { exit_code: 0, stdout }
+  })
+}
+
 test "a refused grab is named, and the service goes on" with scenarios {
   input = lines([
     `{"grab":"G1","edges":[1,2,3.5,4],"amounts":[1,1,2]}`,
