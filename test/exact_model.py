@@ -53,6 +53,14 @@ def largest_remainder(weights):
     return shares
 
 
+def part_above_fit(curves, grab, weights):
+    return sum(max(amount - dot(weights, parts), 0) for amount, *parts in zip(grab, *curves))
+
+
+def part_out_of_reach(curves, grab):
+    return sum(amount for amount, *parts in zip(grab, *curves) if not any(parts))
+
+
 def run(curves, grabs):
     # Edges with 17 digits show that C and Stet read a number in the same way.
     edges = sorted(rng.uniform(-5, 2000) for _ in range(len(curves[0]) + 1))
@@ -64,6 +72,11 @@ def run(curves, grabs):
     output = subprocess.check_output([os.environ["PROGRAM"], "members.txt"], input=lines, text=True)
     answers = [json.loads(line) for line in output.splitlines()]
     assert len(answers) == len(grabs)
+
+    # Whatever the fit is, an answer can't hide what no end member could explain.
+    for grab, answer in zip(grabs, answers):
+        least = math.floor(part_out_of_reach(curves, normalized(grab)) * 1_000_000)
+        assert least <= answer["unexplained"] <= 1_000_000, (curves, grab, answer)
     return answers
 
 
@@ -77,11 +90,14 @@ def check(curves, has_one_best_fit):
 
 
 def compare(curves, grabs, has_one_best_fit=True):
+    scaled_curves = [normalized(curve) for curve in curves]
     for grab, answer in zip(grabs, run(curves, grabs)):
-        squared, weights = best_fit([normalized(curve) for curve in curves], normalized(grab))
+        squared, weights = best_fit(scaled_curves, normalized(grab))
+        unexplained = part_above_fit(scaled_curves, normalized(grab), weights)
         context = (curves, grab, answer)
         assert answer["status"] == "unmixed", context
         assert abs(answer["residual"] - math.sqrt(squared)) < 1e-12, context
+        assert abs(answer["unexplained"] - unexplained * 1_000_000) < 0.5 + 1e-6, context
         assert sum(answer["ppm"].values()) == 1_000_000, context
         if has_one_best_fit:
             shares = largest_remainder(weights)
@@ -147,3 +163,12 @@ for faint in [1e-10, 1e-14, 1e-30, 1e-100]:
         bins = rng.sample(range(7), 7)
         curves = [faint_outside(7, [own, *rng.sample(bins[:5], 2)], faint) for own in bins[:members]]
         compare(curves, [faint_outside(7, bins[5:], faint) for _ in range(3)])
+
+# The more bins a grab is spread over, the smaller its residual, however little of it is explained.
+# With the faintest overlap, the rest has to add up to all of it, and floats mustn't make that more.
+for out_of_reach in [1, 10, 100, 1000]:
+    for members in [1, 2, 3]:
+        curves = [amounts(8) + [0] * out_of_reach for _ in range(members)]
+        grabs = [[amount * overlap for amount in amounts(8)] + amounts(out_of_reach)
+                 for overlap in [1000, 1, 1e-3, 1e-20, 1e-30]]
+        compare(curves, grabs)
