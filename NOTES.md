@@ -15,10 +15,6 @@
   one of those sets, always the same one for the same grab. Floats have the same effect on curves
   that differ by less than about one part in a million: a trace of one may be given to another.
   With 2,000 bins, that already happens at one part in a million.
-- **Should a grab that barely overlaps the end members be refused?** It's unmixed, however little
-  of it they explain, and **its residual may not look bad.** A grab that's spread evenly over 50
-  bins that no end member reaches, with a trace in a bin of silt, is reported as all silt with a
-  residual of 0.14. Dividing the residual by the grab's own length would make that 1.
 - **Should a library that hangs be restarted?** SPEC.md only asks that of a crash. While it's hung,
   each grab waits a minute and fails. To end that, kill its process, whose path has `stet-loader`.
   Killing the process between it and the service, which has the service's name, ends the service.
@@ -33,7 +29,9 @@
 4. A grab whose bins aren't the end-member file's is refused by name, and never resampled.
 5. A residual is never below zero.
 6. A crash of the library doesn't stop the service, and no grab goes unanswered.
-7. After a crash, the same grab gets the same proportions.
+7. After a crash, the same grab gets the same proportions and the same `unexplained`.
+8. Every unmixed answer has an `unexplained` from 0 to 1,000,000. Apart from rounding, it's at least
+   the part of the grab in bins that no end member reaches.
 
 ## Other rules
 - Bins match when every edge is the same number, with no tolerance and in the same order. So 4 and
@@ -41,6 +39,9 @@
 - A grab is also refused if its name is blank, an amount is negative, all its amounts are zero, or
   no end member has grains in any of its bins. An overlap too small for a float, below about
   1e-308, may count as none.
+- A grab that overlaps the end members at all is unmixed, however much of it is unexplained, and
+  counts as unmixed in the exit code.
+- `unexplained` is an answer's last field. An exact half of a part per million may round either way.
 - A line that can't be read is refused by its line number, and by its name if that could be read.
   NaN, Infinity, a comment, a last comma or text that isn't UTF-8 gets a line refused, in any field,
   but doesn't hide its name. A line that's cut short has no name, and a name has to be a string.

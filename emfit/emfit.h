@@ -52,9 +52,10 @@ uint64_t emfit_fingerprint(const emfit_set *set);
 
 /* Scales the amounts to sum to one, and finds the nonnegative weights whose mix of the curves is
  * closest to them. Writes those weights, scaled to sum to one, to proportions, which needs room for
- * each member. *residual is the Euclidean distance between the mix and the scaled amounts. */
+ * each member. *residual is the Euclidean distance between the mix and the scaled amounts, and
+ * *unexplained is the part of those amounts that lies above the mix, from 0 to 1. */
 emfit_status emfit_fit(const emfit_set *set, const double *amounts, size_t count,
-                       double *proportions, double *residual);
+                       double *proportions, double *residual, double *unexplained);
 
 /* Scales amounts in place to sum to one. Fails if one is negative or not finite, or all are 0. */
 emfit_status emfit_normalize(double *amounts, size_t count);

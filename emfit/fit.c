@@ -169,8 +169,9 @@ static emfit_status find_weights(workspace *w) {
   return w->in_mix > 0 ? EMFIT_OK : EMFIT_NO_OVERLAP;
 }
 
-static double residual_of(const emfit_set *set, const double *target, const double *weights) {
-  double squares = 0;
+static void measure_fit(const emfit_set *set, const double *target, const double *weights,
+                        double *residual, double *unexplained) {
+  double squares = 0, above = 0, total = 0;
   size_t bin, member;
 
   for (bin = 0; bin < set->bins; bin++) {
@@ -179,8 +180,11 @@ static double residual_of(const emfit_set *set, const double *target, const doub
       miss -= weights[member] * set->curves[member][bin];
     }
     squares += miss * miss;
+    if (miss > 0) above += miss;
+    total += target[bin];
   }
-  return sqrt(squares);
+  *residual = sqrt(squares);
+  *unexplained = above / total; /* Rounding can take both sums past 1, but not this ratio. */
 }
 
 static void fill(workspace *w, const emfit_set *set, const double *target) {
@@ -195,7 +199,7 @@ static void fill(workspace *w, const emfit_set *set, const double *target) {
 }
 
 emfit_status emfit_fit(const emfit_set *set, const double *amounts, size_t count,
-                       double *proportions, double *residual) {
+                       double *proportions, double *residual, double *unexplained) {
   emfit_status status = EMFIT_NO_MEMORY;
   double *target;
   workspace w;
@@ -222,7 +226,7 @@ emfit_status emfit_fit(const emfit_set *set, const double *amounts, size_t count
     status = find_weights(&w);
   }
   if (status == EMFIT_OK) {
-    *residual = residual_of(set, target, w.weights);
+    measure_fit(set, target, w.weights, residual, unexplained);
     status = emfit_normalize(proportions, w.members);
   }
 

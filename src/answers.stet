@@ -14,6 +14,7 @@ pub data Answer {
   status: Status,
   ppm: Map<Text, Int>? = none,
   residual: F64? = none,
+  unexplained: Int? = none,
   reason: Text? = none,
 }
 
@@ -35,7 +36,14 @@ fn Answer.of(line: Int, grab: Str, outcome: Outcome, names: Names) -> Answer {
         ppm[name] = mix.shares[at]
       }
 
-      Answer { line, grab, status: :unmixed, ppm, residual: mix.residual }
+      Answer {
+        line,
+        grab,
+        status: :unmixed,
+        ppm,
+        residual: mix.residual,
+        unexplained: mix.unexplained,
+      }
     }
     :refused(reason) => Answer { line, grab, status: :refused, reason }
     :failed(reason) => Answer { line, grab, status: :failed, reason }
@@ -45,15 +53,20 @@ fn Answer.of(line: Int, grab: Str, outcome: Outcome, names: Names) -> Answer {
 pub fn answer(unmixer: Unmixer, line_number: Int, line: [u8]) -> Answer {
   claim (result.status is :unmixed) == (result.ppm is not none)
   claim (result.status is :unmixed) == (result.residual is not none)
+  claim (result.status is :unmixed) == (result.unexplained is not none)
   claim (result.status is :unmixed) == (result.reason is none)
   claim if result.ppm is some(ppm) {
     ppm.values().sum() == 1_000_000 and every share in ppm.values() { share >= 0 }
   }
 
   claim if result.residual is some(residual) { residual >= 0.0 }
+  claim if result.unexplained is some(unexplained) { 0 <= unexplained <= 1_000_000 }
   claim if result.ppm is some(ppm) {
     any Unmixer.unmix(_, _) returned :unmixed(mix) {
-      ppm.keys() == unmixer.names and ppm.values() == mix.shares and result.residual == mix.residual
+      ppm.keys() == unmixer.names
+        and ppm.values() == mix.shares
+        and result.residual == mix.residual
+        and result.unexplained == mix.unexplained
     }
   }
 

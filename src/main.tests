@@ -8,7 +8,8 @@ fn lines(texts: [Str]) -> Text { texts.map(text => "{text}\n").join("") }
 const good_grab = `{"grab":"G1","edges":[1,2,3,4],"amounts":[1,1,2]}`
 
 const good_answer =
-  `{"line":1,"grab":"G1","status":"unmixed","ppm":{"fine":333333,"coarse":666667},"residual":0.25}`
+  `{"line":1,"grab":"G1","status":"unmixed","ppm":{"fine":333333,"coarse":666667},`
+    + `"residual":0.25,"unexplained":250000}`
 
 test "a grab is answered while the input is still open" with scenarios {
   with_tool(() => {
@@ -91,7 +92,8 @@ test "a refused grab is named, and the service goes on" with scenarios {
       + `"reason":"its bins don't match: edge 3 is 3.5, and the file's is 3"}`,
     `{"line":3,"grab":"G2","status":"refused","reason":"\"amounts\": is needed"}`,
     `{"line":4,"status":"refused","reason":"must be JSON, but has a syntax error at byte 0"}`,
-    `{"line":5,"grab":"G\n4","status":"unmixed","ppm":{"fine":0,"coarse":1000000},"residual":0}`,
+    `{"line":5,"grab":"G\n4","status":"unmixed","ppm":{"fine":0,"coarse":1000000},`
+      + `"residual":0,"unexplained":0}`,
   ])
   with_tool(() => {
     expect run_command("testdata/gap.txt", input: input) == CommandResult { exit_code: 1, stdout }
@@ -123,11 +125,13 @@ table Line | text: Str {
   comment  | "# G1"
 }
 
+const perfect_fit = `"residual":0,"unexplained":0`
+
 // The answer's fields after its line number, or none if the line gets no answer.
-table answer_fields(line: Line) -> Str? {
+table answer_fields(line: Line) -> Text? {
   :empty or :blank => none
-  :fine            => `"grab":"F","status":"unmixed","ppm":{"fine":1000000,"coarse":0},"residual":0`
-  :coarse          => `"grab":"C","status":"unmixed","ppm":{"fine":0,"coarse":1000000},"residual":0`
+  :fine            => `"grab":"F","status":"unmixed","ppm":{"fine":1000000,"coarse":0},` + perfect_fit
+  :coarse          => `"grab":"C","status":"unmixed","ppm":{"fine":0,"coarse":1000000},` + perfect_fit
   :zeros           => `"grab":"Z","status":"refused","reason":"all of its amounts are zero"`
   :comment         => `"status":"refused","reason":"must be JSON, but has a syntax error at byte 0"`
 }

@@ -5,10 +5,15 @@ part proofs/mixes
 import ./ppm
 import ./solver { Fit }
 
-// There's a share for each end member, in parts per million.
-pub type Mix { pub readonly shares: List<Int>, pub readonly residual: F64 }
+// There's a share for each end member. Those and `unexplained` are in parts per million.
+pub type Mix {
+  pub readonly shares: List<Int>,
+  pub readonly residual: F64,
+  pub readonly unexplained: Int,
+}
   claim @shares.sum() == 1_000_000 and every share in @shares { share >= 0 }
   claim @residual >= 0.0
+  claim 0 <= @unexplained <= 1_000_000
 
 // This is a power of two, so multiplying by it is exact. A proportion only loses its bits below
 // 2^-62, which are worth less than a trillionth of a part per million.
@@ -45,12 +50,26 @@ spec fn is_close(shares: [Int], proportions: [F64]) -> Bool {
   }
 }
 
+// The extra billionth is room for the rounding of floats.
+spec fn is_nearest_ppm(reported: Int, part: F64) -> Bool {
+  0 <= reported <= 1_000_000 and (F64(reported) - part * 1e6).abs() <= 0.5 + 1e-9
+}
+
+fn nearest_ppm(part: F64) -> Int {
+  require 0.0 <= part <= 1.0
+
+  claim is_nearest_ppm(result, part)
+
+  (part * 1e6).round().to_int() else panic("a part is at most 1")
+}
+
 pub fn Mix.of(fit: Fit) -> Mix {
   require fit.residual >= 0.0, fit.proportions.all(part => 0.0 <= part <= 1.0)
-  require (fit.proportions.sum() - 1.0).abs() <= 1e-9
+  require (fit.proportions.sum() - 1.0).abs() <= 1e-9, 0.0 <= fit.unexplained <= 1.0
 
   claim ppm.is_largest_remainder(result.shares, weights_of(fit.proportions))
   claim result.residual == fit.residual
+  claim is_nearest_ppm(result.unexplained, fit.unexplained)
 
   // A float's sum of many more could hide too much rounding.
   claim if fit.proportions.size <= 100_000 { is_close(result.shares, fit.proportions) }
@@ -58,5 +77,5 @@ pub fn Mix.of(fit: Fit) -> Mix {
   weights = weights_of(fit.proportions)
   shares = ppm.apportion(weights)
   proof shares_are_close(shares, weights, fit.proportions)
-  Mix { shares, residual: fit.residual }
+  Mix { shares, residual: fit.residual, unexplained: nearest_ppm(fit.unexplained) }
 }

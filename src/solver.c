@@ -61,8 +61,8 @@ static StetOutcome solver_EndMembers_fit(EndMembers *self, F64Slice amounts,
                                          StetOutcome ok(FitOrNone result)) {
   const emfit_set *set = (const emfit_set *)self;
   Fit fit = {.proportions = {stet_allocate(set->members * sizeof(double)), set->members}};
-  emfit_status status =
-      emfit_fit(set, amounts.data, amounts.size, fit.proportions.data, &fit.residual);
+  emfit_status status = emfit_fit(set, amounts.data, amounts.size, fit.proportions.data,
+                                  &fit.residual, &fit.unexplained);
   if (status == EMFIT_NO_OVERLAP) return ok((FitOrNone){.is_some = false});
   if (status != EMFIT_OK) return stet_fail("%s", emfit_message(status));
   return ok((FitOrNone){.is_some = true, .value = fit});

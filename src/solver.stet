@@ -13,8 +13,9 @@ pub data Source { real_path: List<u8>, fingerprint: u64 }
 // What a file holds, apart from its curves. The names are bytes, since the file may not be UTF-8.
 pub data Catalog { names: List<List<u8>>, edges: List<F64>, source: Source }
 
-// There's a proportion for each end member, in the catalog's order.
-pub data Fit { proportions: List<F64>, residual: F64 }
+// There's a proportion for each end member, in the catalog's order. `unexplained` is the part of
+// the grab that lies above its fit.
+pub data Fit { proportions: List<F64>, residual: F64, unexplained: F64 }
 
 pub port Solver {
   read_catalog(file: grants.Readable) readonly -> Catalog fails glue.LibraryError
@@ -28,4 +29,5 @@ pub port Solver {
     guarded claim if result is :ok(some(fit)) { fit.proportions.all(part => 0.0 <= part <= 1.0) }
     guarded claim if result is :ok(some(fit)) { (fit.proportions.sum() - 1.0).abs() <= 1e-9 }
     guarded claim if result is :ok(some(fit)) { 0.0 <= fit.residual < F64.infinity() }
+    guarded claim if result is :ok(some(fit)) { 0.0 <= fit.unexplained <= 1.0 }
 }

@@ -10,9 +10,13 @@ fn gap() -> Unmixer { Unmixer.open("testdata/gap.txt") }
 
 fn grab_of(amounts: [F64]) -> Grab { Grab { name: "G1", edges: [1.0, 2.0, 3.0, 4.0], amounts } }
 
-test "a grab is unmixed, and what no end member explains is the residual" {
+fn all_fine() -> Fit {
+  Fit { proportions: [1.0, 0.0], residual: 0.0, unexplained: 0.0 }
+}
+
+test "a grab is unmixed, and what no end member explains is measured" {
   :unmixed(mix) = gap().unmix(grab_of([1.0, 1.0, 2.0])) else panic("it wasn't unmixed")
-  expect mix.shares == [333_333, 666_667] and mix.residual == 0.25
+  expect mix.shares == [333_333, 666_667] and mix.residual == 0.25 and mix.unexplained == 250_000
 }
 
 test "a grab with other bins never reaches the solver" {
@@ -35,8 +39,8 @@ test "a solver that gives up, is late or misses an end member fails only that gr
   unmixer = gap()
   Solver.fit.answer_next(
     each(:failed(glue.LibraryError { message: "out of memory" }), :timed_out, :ok(Fit {
+      ..all_fine(),
       proportions: [1.0],
-      residual: 0.0,
     }))
   )
   expect unmixer.unmix(grab_of([1.0, 0.0, 0.0])) is :failed(_)
@@ -53,13 +57,16 @@ test "a name that isn't UTF-8 is refused" {
 // test/crashes.py kills the real library.
 fn each_invalid_fit() -> Fit {
   each(
-    Fit { proportions: [1.0, -1e-12], residual: 0.0 },
-    Fit { proportions: [0.0, 0.0], residual: 0.0 },
-    Fit { proportions: [1.0, 1.0], residual: 0.0 },
-    Fit { proportions: [1.0, F64.nan()], residual: 0.0 },
-    Fit { proportions: [1.0, 0.0], residual: -1e-12 },
-    Fit { proportions: [1.0, 0.0], residual: F64.nan() },
-    Fit { proportions: [1.0, 0.0], residual: F64.infinity() },
+    Fit { ..all_fine(), proportions: [1.0, -1e-12] },
+    Fit { ..all_fine(), proportions: [0.0, 0.0] },
+    Fit { ..all_fine(), proportions: [1.0, 1.0] },
+    Fit { ..all_fine(), proportions: [1.0, F64.nan()] },
+    Fit { ..all_fine(), residual: -1e-12 },
+    Fit { ..all_fine(), residual: F64.nan() },
+    Fit { ..all_fine(), residual: F64.infinity() },
+    Fit { ..all_fine(), unexplained: -1e-12 },
+    Fit { ..all_fine(), unexplained: 1.0 + 1e-12 },
+    Fit { ..all_fine(), unexplained: F64.nan() },
   )
 }
 
@@ -86,7 +93,7 @@ SlowSolver is Solver {
 
   fn fit(self, _members: EndMembers, _amounts: [F64]) -> Solver.fit {
     Sim.delay(@delay.ms())
-    :ok(Fit { proportions: [1.0, 0.0], residual: 0.0 })
+    :ok(all_fine())
   }
 }
 

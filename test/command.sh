@@ -13,7 +13,7 @@ expect_exit() {
 printf 'edges 1 2 3 4\nfine 1 0 0\ncoarse 0 0 1\n' > members.txt
 echo '{"grab":"G1","edges":[1,2,3,4],"amounts":[1,1,2]}' > grabs
 expect_exit 0 "$PROGRAM" members.txt < grabs
-grep -qF '"ppm":{"fine":333333,"coarse":666667},"residual":0.25}' out
+grep -qF '"ppm":{"fine":333333,"coarse":666667},"residual":0.25,"unexplained":250000}' out
 
 echo '{"grab":"G2","edges":[1,2,4],"amounts":[1,1]}' >> grabs
 expect_exit 1 "$PROGRAM" members.txt < grabs

@@ -38,7 +38,7 @@ def check(members, bins, grabs):
     assert len(answers) == grabs
     for at, answer in enumerate(answers):
         assert list(answer["ppm"].values()) == mixes[at % 10], answer
-        assert 0 <= answer["residual"] < 1e-12, answer
+        assert 0 <= answer["residual"] < 1e-12 and answer["unexplained"] == 0, answer
 
 
 check(members=5, bins=100, grabs=30_000)

@@ -10,7 +10,8 @@ from service import Service
 
 MEMBERS = "edges 1 2 3 4\nfine 1 0 0\ncoarse 0 0 1\n"
 GRAB = {"grab": "G1", "edges": [1, 2, 3, 4], "amounts": [1, 1, 2]}
-ANSWER = {"grab": "G1", "status": "unmixed", "ppm": {"fine": 333_333, "coarse": 666_667}, "residual": 0.25}
+ANSWER = {"grab": "G1", "status": "unmixed", "ppm": {"fine": 333_333, "coarse": 666_667}, "residual": 0.25,
+          "unexplained": 250_000}
 
 signal.alarm(120)  # A hang fails the test.
 
