@@ -55,6 +55,7 @@ def changed_files():
     yield text([edges, mud, silt[:1] + sand[1:], sand[:1] + silt[1:]])
     yield text([edges, mud, silt])
     yield text([edges, mud, silt, sand, ["shell"] + sand[1:]])
+    yield text([edges, mud, silt, sand, "gravel 0 0 0 0 0 1".split()])
 
 
 first = service.ask(GRAB)

@@ -6,59 +6,11 @@ import os
 import random
 import subprocess
 from fractions import Fraction
-from itertools import combinations
+
+from model import (best_fit, dot, largest_remainder, most_alike, normalized, part_above_fit,
+                   part_out_of_reach, too_alike)
 
 rng = random.Random(1)
-
-
-def dot(xs, ys):
-    return sum(x * y for x, y in zip(xs, ys))
-
-
-def normalized(amounts):
-    total = sum(map(Fraction, amounts))
-    return [Fraction(amount) / total for amount in amounts]
-
-
-def least_squares(curves, grab):
-    """Solves the normal equations. Returns None if the curves are dependent."""
-    rows = [[dot(a, b) for b in curves + [grab]] for a in curves]
-    for i in range(len(rows)):
-        if rows[i][i] == 0:
-            return None
-        pivot = [cell / rows[i][i] for cell in rows[i]]
-        rows = [[cell - row[i] * p for cell, p in zip(row, pivot)] for row in rows]
-        rows[i] = pivot
-    return [row[-1] for row in rows]
-
-
-def best_fit(curves, grab):
-    """Tries every subset of the curves. Returns the least squared residual, and its weights."""
-    fits = []
-    for size in range(1, len(curves) + 1):
-        for subset in combinations(range(len(curves)), size):
-            found = least_squares([curves[i] for i in subset], grab)
-            if found and min(found) >= 0:
-                weights = [dict(zip(subset, found)).get(i, 0) for i in range(len(curves))]
-                misses = [amount - dot(weights, parts) for amount, *parts in zip(grab, *curves)]
-                fits.append((dot(misses, misses), weights))
-    return min(fits)
-
-
-def largest_remainder(weights):
-    quotas = [weight * 1_000_000 / sum(weights) for weight in weights]
-    shares = [math.floor(quota) for quota in quotas]
-    for i in sorted(range(len(shares)), key=lambda i: shares[i] - quotas[i])[:1_000_000 - sum(shares)]:
-        shares[i] += 1
-    return shares
-
-
-def part_above_fit(curves, grab, weights):
-    return sum(max(amount - dot(weights, parts), 0) for amount, *parts in zip(grab, *curves))
-
-
-def part_out_of_reach(curves, grab):
-    return sum(amount for amount, *parts in zip(grab, *curves) if not any(parts))
 
 
 def run(curves, grabs):
@@ -80,16 +32,16 @@ def run(curves, grabs):
     return answers
 
 
-def check(curves, has_one_best_fit):
+def check(curves):
     def noisy_mix():
         weights = [rng.randrange(1, 100) for _ in curves]
         return [dot(weights, parts) + rng.randrange(10**7) for parts in zip(*curves)]
 
     grabs = [noisy_mix() for _ in range(4)] + [amounts(len(curves[0])) for _ in range(4)] + curves[:1]
-    compare(curves, grabs, has_one_best_fit)
+    compare(curves, grabs)
 
 
-def compare(curves, grabs, has_one_best_fit=True):
+def compare(curves, grabs):
     scaled_curves = [normalized(curve) for curve in curves]
     for grab, answer in zip(grabs, run(curves, grabs)):
         squared, weights = best_fit(scaled_curves, normalized(grab))
@@ -99,57 +51,67 @@ def compare(curves, grabs, has_one_best_fit=True):
         assert abs(answer["residual"] - math.sqrt(squared)) < 1e-12, context
         assert abs(answer["unexplained"] - unexplained * 1_000_000) < 0.5 + 1e-6, context
         assert sum(answer["ppm"].values()) == 1_000_000, context
-        if has_one_best_fit:
-            shares = largest_remainder(weights)
-            assert answer["ppm"] == {f"em{i}": share for i, share in enumerate(shares)}, context
+        shares = largest_remainder(weights)
+        assert answer["ppm"] == {f"em{i}": share for i, share in enumerate(shares)}, context
 
 
 def amounts(bins):
     return [rng.randrange(1, 10**6) for _ in range(bins)]
 
 
+def told_apart(draw):
+    """Draws sets of curves until one can be told apart."""
+    while too_alike(curves := draw()):
+        pass
+    return curves
+
+
+def distinct_curves(members, bins):
+    return told_apart(lambda: [amounts(bins) for _ in range(members)])
+
+
+def alike_curves(members, bins):
+    return most_alike([amounts(bins)] * members, distinct_curves(members, bins))
+
+
 for _ in range(40):
     members = rng.randint(1, 5)
-    bins = members + rng.randint(0, 5)
-    check([amounts(bins) for _ in range(members)], has_one_best_fit=True)
+    check(distinct_curves(members, bins=members + rng.randint(0, 5)))
 
-# A copy of one curve and a mix of two leave the proportions open, but not the residual.
+# One curve is nearly a copy of another, and one is nearly a mix of two.
 for _ in range(10):
-    bins = rng.randint(1, 6)
-    a, b, c = amounts(bins), amounts(bins), amounts(bins)
-    check([a, b, a, [x + y for x, y in zip(a, b)], c], has_one_best_fit=False)
+    bins = rng.randint(5, 10)
+    a, b, c, *others = distinct_curves(5, bins)
+    check(most_alike([a, b, a, [x + y for x, y in zip(a, b)], c], [a, b, *others, c]))
 
 
-def alike_curves(members, bins, likeness):
-    """Returns curves whose amounts differ by about one part in `likeness`."""
-    base = amounts(bins)
-    return [[part * likeness + rng.randint(-part, part) for part in base] for _ in range(members)]
+def trace_mix(curves, fraction):
+    """Returns an exact mix that has only a few parts per million of some curves, and its shares.
+    One of those has this fraction of a part per million more."""
+    parts = [rng.choice([0, 1, 2, 8, rng.randrange(10**5)]) for _ in curves[1:]]
+    parts[rng.randrange(len(parts))] += Fraction(fraction)
+    parts.insert(rng.randrange(len(curves)), 1_000_000 - sum(parts))
+    return [float(dot(parts, row)) for row in zip(*map(normalized, curves))], largest_remainder(parts)
 
 
-def trace_mix(curves):
-    """Returns an exact mix that has only a few parts per million of some curves, and its shares."""
-    shares = [rng.choice([0, 1, 2, 8, rng.randrange(10**5)]) for _ in curves[1:]]
-    shares.insert(rng.randrange(len(curves)), 1_000_000 - sum(shares))
-    return [float(dot(shares, parts)) for parts in zip(*map(normalized, curves))], shares
-
-
-[answer] = run([[50, 50], [50.5, 49.5]], [[50.000004, 49.999996]])
+[answer] = run([[50, 50], [50.501, 49.499]], [[50.000004008, 49.999995992]])
 assert answer["ppm"] == {"em0": 999_992, "em1": 8}, answer
 
-# One part per million is found, even of an end member that's all but the same as the others.
-for likeness in [1, 10**2, 10**4, 10**6]:
+# One part per million is found, even of an end member that's as like the others as it may be. So is
+# far less, which shows in the residual if it's lost, and can decide which share is rounded up.
+for draw in [distinct_curves, alike_curves]:
     for bins in [4, 10, 100]:
         for members in [2, 3, 4]:
-            curves = alike_curves(members, bins, likeness)
-            grabs, expected = zip(*(trace_mix(curves) for _ in range(20)))
+            curves = draw(members, bins)
+            grabs, expected = zip(*(trace_mix(curves, fraction) for fraction in [0, 3e-5, 0.49995, 0.50005] * 20))
             for grab, shares, answer in zip(grabs, expected, run(curves, grabs)):
                 assert list(answer["ppm"].values()) == shares, (curves, grab, shares, answer)
+                assert answer["residual"] < 1e-14, (curves, grab, answer)
 
 # Grabs that lie among such curves, and aren't mixes of them, make end members join and leave the fit.
-for likeness in [10**2, 10**4, 10**6]:
-    for members in [2, 3, 4]:
-        alike = alike_curves(members + 8, 6, likeness)
-        compare(alike[:members], alike[members:])
+for members in [2, 3, 4] * 3:
+    curves = alike_curves(members, 6)
+    compare(curves, [[sum(parts) * rng.uniform(0.96, 1.04) for parts in zip(*curves)] for _ in range(8)])
 
 
 def faint_outside(bins, strong, faint):
@@ -161,14 +123,15 @@ def faint_outside(bins, strong, faint):
 for faint in [1e-10, 1e-14, 1e-30, 1e-100]:
     for members in [1, 2, 3] * 4:
         bins = rng.sample(range(7), 7)
-        curves = [faint_outside(7, [own, *rng.sample(bins[:5], 2)], faint) for own in bins[:members]]
+        curves = told_apart(lambda: [faint_outside(7, [own, *rng.sample(bins[:5], 2)], faint)
+                                     for own in bins[:members]])
         compare(curves, [faint_outside(7, bins[5:], faint) for _ in range(3)])
 
 # The more bins a grab is spread over, the smaller its residual, however little of it is explained.
 # With the faintest overlap, the rest has to add up to all of it, and floats mustn't make that more.
 for out_of_reach in [1, 10, 100, 1000]:
     for members in [1, 2, 3]:
-        curves = [amounts(8) + [0] * out_of_reach for _ in range(members)]
+        curves = [curve + [0] * out_of_reach for curve in distinct_curves(members, 8)]
         grabs = [[amount * overlap for amount in amounts(8)] + amounts(out_of_reach)
                  for overlap in [1000, 1, 1e-3, 1e-20, 1e-30]]
         compare(curves, grabs)

@@ -1,18 +1,20 @@
 #!/usr/bin/env python3
 """Checks that a grab's answer doesn't depend on crashes, or on the grabs that came before it.
 
-These end members can't be told apart, so most grabs have many best fits. Any state, address or
-random number that the library let into its choice would show as other proportions.
+These end members can only just be told apart, so each grab has one best fit, but many ways to reach
+it, which round differently. Any state, address or random number that the library let into its
+choices would show in the last digits of a residual, or in how a tie or an exact half is rounded.
 """
 import random
 import signal
 import time
+from itertools import combinations
 from pathlib import Path
 
+from model import dot, most_alike, normalized
 from service import Service
 
-EDGES = [0.5, 4, 16, 63, 125, 250, 500]
-CURVES = {
+SHAPES = {
     "mud": [50, 35, 15, 0, 0, 0],
     "silt": [5, 25, 50, 20, 0, 0],
     "sand": [0, 0, 5, 20, 50, 25],
@@ -22,18 +24,43 @@ CURVES = {
     "all_three": [55, 60, 70, 40, 50, 25],
 }
 
+# All that tells them apart is a trace in a bin of each one's own. None reaches the last bin.
+MORE_BINS = len(SHAPES) + 1
+CURVES = most_alike(
+    [shape + [0] * MORE_BINS for shape in SHAPES.values()],
+    [shape + [sum(shape) * (at == own) for at in range(MORE_BINS)] for own, shape in enumerate(SHAPES.values())])
+EDGES = list(range(len(CURVES[0]) + 1))
+
 signal.alarm(120)  # A hang fails the test.
 rng = random.Random(1)
-rows = {"edges": EDGES, **CURVES}
+rows = {"edges": EDGES, **dict(zip(SHAPES, CURVES))}
 Path("members.txt").write_text("".join(f"{name} {' '.join(map(str, row))}\n" for name, row in rows.items()))
 
 
+def mix(weights):
+    return [float(dot(weights, parts)) for parts in zip(*map(normalized, CURVES))]
+
+
 def exact_mix():
-    weights = [rng.randrange(100) for _ in CURVES]
-    return [sum(w * part for w, part in zip(weights, parts)) for parts in zip(*CURVES.values())]
+    return mix([rng.randrange(100) for _ in CURVES])
 
 
-samples = [*CURVES.values(), *(exact_mix() for _ in range(30)),
+def without_traces(amounts):
+    """A curve and its near copy fit such a grab equally well, so the solver has to break a tie."""
+    return amounts[:-MORE_BINS] + [0] * MORE_BINS
+
+
+def half_unexplained():
+    """What's unexplained is a whole number of parts per million and a half."""
+    outside = rng.randrange(1000) + 0.5
+    inside = normalized(exact_mix()[:-1])
+    return [float(part) * (1_000_000 - outside) for part in inside] + [outside]
+
+
+# Any one of three equal parts may get the odd part per million.
+thirds = [mix([at in three for at in range(len(CURVES))]) for three in combinations(range(len(CURVES)), 3)]
+samples = [*CURVES, *thirds, *(exact_mix() for _ in range(30)), *(half_unexplained() for _ in range(30)),
+           *(without_traces(exact_mix()) for _ in range(30)),
            *([rng.random() for _ in EDGES[1:]] for _ in range(30))]
 grabs = [{"grab": f"G{i}", "edges": EDGES, "amounts": amounts} for i, amounts in enumerate(samples)]
 
