@@ -162,6 +162,33 @@ test "the service doesn't start with a bad end-member file" with scenarios {
   })
 }
 
+test "no grab is answered if the end members can't be told apart" with scenarios {
+  shelf_grab = `{"grab":"NS-041","edges":[0.5,4,16,63,125,250,500],"amounts":[12,15,19,17,24,13]}`
+  (file, member, input) = each(
+    ("till", "till", lines([shelf_grab])),
+    ("crossed", "d", grab_line("G1", [1, 1, 1, 1])),
+    ("just_too_alike", "clay", grab_line("G1", [1, 0, 0])),
+  )
+  stderr = "unmix: testdata/bad/{file}.txt: {member} can't be told apart from the others\n"
+  with_tool(() => {
+    expect run_command("testdata/bad/{file}.txt", input: input)
+      == CommandResult { exit_code: 2, stderr }
+  })
+}
+
+test "end members that can just be told apart are used" with scenarios {
+  input = grab_line("G1", [1, 0, 0])
+  stdout = lines([
+    `{"line":1,"grab":"G1","status":"unmixed","ppm":{"clay":1000000,"mud":0,"silt":0},`
+      + perfect_fit
+      + "}",
+  ])
+  with_tool(() => {
+    expect run_command("testdata/just_apart.txt", input: input)
+      == CommandResult { exit_code: 0, stdout }
+  })
+}
+
 test "the service stops if nobody is reading its answers" with scenarios {
   with_tool(() => {
     service = start_command("testdata/gap.txt")

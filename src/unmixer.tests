@@ -53,6 +53,16 @@ test "a name that isn't UTF-8 is refused" {
   }
 }
 
+test "a file's other faults are reported before end members that can't be told apart" {
+  expect Unmixer.open("testdata/bad/copy_then_negative.txt") fails BadFile {
+    reason: "line 4: amounts can't be negative, or all zero",
+  }
+
+  expect Unmixer.open("testdata/bad/copy_then_latin1.txt") fails BadFile {
+    reason: "an end member's name isn't UTF-8",
+  }
+}
+
 // Each of these breaks a guarded claim. That panics in the call, just as a crash does.
 // test/crashes.py kills the real library.
 fn each_invalid_fit() -> Fit {
