@@ -10,11 +10,6 @@
   as failed until the file is put back or the service is restarted. The same happens if the real
   file or its folder is moved, removed or replaced by a link, as when a deployment deletes the old
   version. Rebuilding from a copy in memory would always work, but SPEC.md says to use the file.
-- **Should end members that can't be told apart be refused?** If one curve is a copy or a mix of
-  others, several sets of proportions fit equally well. The file is accepted, and the service gives
-  one of those sets, always the same one for the same grab. Floats have the same effect on curves
-  that differ by less than about one part in a million: a trace of one may be given to another.
-  With 2,000 bins, that already happens at one part in a million.
 - **Should a library that hangs be restarted?** SPEC.md only asks that of a crash. While it's hung,
   each grab waits a minute and fails. To end that, kill its process, whose path has `stet-loader`.
   Killing the process between it and the service, which has the service's name, ends the service.
@@ -32,6 +27,7 @@
 7. After a crash, the same grab gets the same proportions and the same `unexplained`.
 8. Every unmixed answer has an `unexplained` from 0 to 1,000,000. Apart from rounding, it's at least
    the part of the grab in bins that no end member reaches.
+9. No grab is ever unmixed into end members that can't be told apart.
 
 ## Other rules
 - Bins match when every edge is the same number, with no tolerance and in the same order. So 4 and
@@ -51,6 +47,9 @@
 - Blank lines get no answer, but count in line numbers. A grab's other JSON fields are ignored, and
   grabs may share a name.
 - An end member's name is UTF-8, has no `#`, isn't `edges`, and is unique in its file.
+- A file's other faults are reported before end members that can't be told apart. If several are
+  that close, only one is named. Within float rounding of 1%, a file may be accepted or refused. A
+  lone end member is never too alike.
 - After a crash or an invalid answer, the grab is tried once more, and then answered as failed.
 - A crash of the library while the service is starting isn't retried. The exit code is 2 during the
   first read of the file, and 101 during the load that follows it. It's also 101 if the end members

@@ -50,6 +50,11 @@ void emfit_free(emfit_set *set);
  * catches an accidental change, and isn't cryptographic. */
 uint64_t emfit_fingerprint(const emfit_set *set);
 
+/* Looks for a member that can't be told apart from the others: some weighted sum of their curves,
+ * with weights of either sign, is closer to its own than 1% of its Euclidean length. *member is the
+ * position of one such, or set->members if there's none. */
+emfit_status emfit_find_too_alike(const emfit_set *set, size_t *member);
+
 /* Scales the amounts to sum to one, and finds the nonnegative weights whose mix of the curves is
  * closest to them. Writes those weights, scaled to sum to one, to proportions, which needs room for
  * each member. *residual is the Euclidean distance between the mix and the scaled amounts, and

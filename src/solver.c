@@ -1,6 +1,6 @@
 // Answers the port in solver.stet by calling the library in emfit/.
 // files: emfit
-// cc: -Iemfit emfit/common.c emfit/fit.c emfit/load.c -lm
+// cc: -Iemfit emfit/alike.c emfit/common.c emfit/fit.c emfit/load.c -lm
 #include <errno.h>
 #include <limits.h>
 #include <stdio.h>
@@ -31,7 +31,14 @@ static StetOutcome solver_read_catalog(Text file, StetOutcome ok(Catalog result)
   emfit_set *set = load(path, &problem);
   if (!set) return stet_fail("%.*s", (int)problem.size, problem.data);
 
-  Catalog catalog = {0};
+  size_t too_alike;
+  emfit_status status = emfit_find_too_alike(set, &too_alike);
+  if (status != EMFIT_OK) {
+    emfit_free(set);
+    return stet_fail("%s", emfit_message(status));
+  }
+
+  Catalog catalog = {.too_alike = {.is_some = too_alike < set->members, .value = too_alike}};
   catalog.source.real_path = stet_bytes(path, strlen(path));
   catalog.source.fingerprint = emfit_fingerprint(set);
   stet_append(&catalog.edges, set->edges, set->bins + 1);

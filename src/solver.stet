@@ -11,7 +11,8 @@ pub foreign type EndMembers
 pub data Source { real_path: List<u8>, fingerprint: u64 }
 
 // What a file holds, apart from its curves. The names are bytes, since the file may not be UTF-8.
-pub data Catalog { names: List<List<u8>>, edges: List<F64>, source: Source }
+// `too_alike` is the position of an end member that can't be told apart from the others, if any.
+pub data Catalog { names: List<List<u8>>, edges: List<F64>, too_alike: Size?, source: Source }
 
 // There's a proportion for each end member, in the catalog's order. `unexplained` is the part of
 // the grab that lies above its fit.

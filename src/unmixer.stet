@@ -44,6 +44,15 @@ pub fn Unmixer.open(path: Path) -> Unmixer {
     any Solver.read_catalog(_) returned catalog { identical(source, catalog.source) }
   }
 
+  // End members that can't be told apart are never loaded, and the service doesn't start.
+  claim before EndMembers.load(_) {
+    every Solver.read_catalog(_) returned catalog { catalog.too_alike is none }
+  }
+
+  claim every Solver.read_catalog(_) returned catalog {
+    if catalog.too_alike is not none { fails }
+  }
+
   if is_stream(path) {
     fail BadFile { reason: "it has to be an ordinary file, to be read again after a crash" }
   }
@@ -59,6 +68,11 @@ pub fn Unmixer.open(path: Path) -> Unmixer {
   names = catalog.names.map(name => {
     copy (name.utf8() else fail BadFile { reason: "an end member's name isn't UTF-8" })
   })
+
+  // This comes last, since a file's other faults are reported first.
+  if catalog.too_alike is some(at) {
+    fail BadFile { reason: "{names[at]} can't be told apart from the others" }
+  }
 
   // After a crash, this load is repeated with the same fingerprint. So a rebuilt library has the
   // same curves as the first one, or isn't used.
