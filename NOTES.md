@@ -1,20 +1,9 @@
 # Notes
 ## Open questions
-- **Should the fit itself be held to a sum of one?** SPEC.md asks for a nonnegative fit, so the
-  solver's weights are free to sum to anything, and are scaled to proportions afterward. The
-  residual is that of the fit before scaling. A fit that's held to one would give other proportions
-  for a grab that fits badly: 375000 and 625000, not 333333 and 666667, for amounts of 1, 1 and 2
-  with testdata/gap.txt.
-- **What if the end-member file is changed while the service runs, and the library then crashes?**
-  Rebuilding from it would change the proportions, so the rebuild is refused. Each grab is answered
-  as failed until the file is put back or the service is restarted. The same happens if the real
-  file or its folder is moved, removed or replaced by a link, as when a deployment deletes the old
-  version. Rebuilding from a copy in memory would always work, but SPEC.md says to use the file.
-- **Should a library that hangs be restarted?** SPEC.md only asks that of a crash. While it's hung,
-  each grab waits a minute and fails. To end that, kill its process, whose path has `stet-loader`.
-  Killing the process between it and the service, which has the service's name, ends the service.
-- **Should the end-member file need a last newline?** It doesn't, so a file that was cut short inside
-  its last number is accepted, and gives other proportions.
+- **Should an answer also show what the fit has and the grab lacks?** By its rule, `unexplained`
+  doesn't. Take an end member with half of itself in one bin, and half spread evenly over 100 more.
+  A grab that's all in the one bin is reported as all that end member, with only 9901 unexplained
+  and a residual of 0.0995, though it has none of the other half.
 
 ## Rules that must always hold
 1. A grab's proportions are whole parts per million, are never negative, and sum to exactly one
@@ -30,6 +19,8 @@
 9. No grab is ever unmixed into end members that can't be told apart.
 
 ## Other rules
+- The fit isn't held to a sum of one. Its weights are scaled to proportions afterward, and the
+  residual and `unexplained` are those of the fit before that.
 - Bins match when every edge is the same number, with no tolerance and in the same order. So 4 and
   4.0 match, but 62.5 and 63 don't.
 - A grab is also refused if its name is blank, an amount is negative, all its amounts are zero, or
@@ -55,10 +46,17 @@
   first read of the file, and 101 during the load that follows it. It's also 101 if the end members
   change between the two.
 - A fit that takes over a minute, counting any rebuild, is answered as failed.
+- A hung library isn't restarted, so each grab waits a minute and fails. To end that, kill its
+  process, whose path has `stet-loader`. Killing the process between it and the service, which has
+  the service's name, ends the service.
 - If standard input is a file, what's added to it after the start isn't read. Pipe in `tail -f` to
   follow one.
 - A change to the end-member file takes effect only when the service is restarted. Changing its
   comments or spacing doesn't stop a rebuild.
+- After a crash, a changed or missing end-member file fails each grab until it's put back or the
+  service is restarted. So does moving the real file or its folder, or replacing either by a link.
+- The end-member file needs no last newline, so one that was cut short inside its last number is
+  accepted.
 - The end-member file can't be a pipe or a socket, since it's read again after a crash.
 - The end-member file's path, as it's given, has to be UTF-8.
 - Links to the end-member file are followed once, at the start. A rebuild reads the place that they
