@@ -1,9 +1,10 @@
 # Notes
 ## Open questions
-- **Should an answer also show what the fit has and the grab lacks?** By its rule, `unexplained`
-  doesn't. Take an end member with half of itself in one bin, and half spread evenly over 100 more.
-  A grab that's all in the one bin is reported as all that end member, with only 9901 unexplained
-  and a residual of 0.0995, though it has none of the other half.
+- **Should a table whose lines end in a lone CR be refused?** Some old Mac spreadsheets save those.
+  Only LF and CRLF end a line, so the whole table is read as its header. No grab is answered, and
+  the exit code can still be 0.
+- **Should a copied cell that a spreadsheet would run as a formula be marked?** Copied cells have to
+  read back unchanged, so one that begins with `=` is written as it came.
 
 ## Rules that must always hold
 1. A grab's proportions are whole parts per million, are never negative, and sum to exactly one
@@ -17,6 +18,11 @@
 8. Every unmixed answer has an `unexplained` from 0 to 1,000,000. Apart from rounding, it's at least
    the part of the grab in bins that no end member reaches.
 9. No grab is ever unmixed into end members that can't be told apart.
+10. A grab that can be read gets the same status, proportions, residual and `unexplained` from a
+    table as from JSON, also after a crash.
+11. Each row of a table that isn't blank gets exactly one answer row, in order, as wide as the
+    answers' header. A bad row never affects another.
+12. Copied cells read back unchanged, apart from bad bytes.
 
 ## Other rules
 - The fit isn't held to a sum of one. Its weights are scaled to proportions afterward, and the
@@ -28,15 +34,36 @@
   1e-308, may count as none.
 - A grab that overlaps the end members at all is unmixed, however much of it is unexplained, and
   counts as unmixed in the exit code.
-- `unexplained` is an answer's last field. An exact half of a part per million may round either way.
-- A line that can't be read is refused by its line number, and by its name if that could be read.
-  NaN, Infinity, a comment, a last comma or text that isn't UTF-8 gets a line refused, in any field,
-  but doesn't hide its name. A line that's cut short has no name, and a name has to be a string.
+- `unexplained` is a JSON answer's last field. An exact half of a part per million may round either
+  way.
+- Answers have no field for what the fit has and the grab lacks.
+- A line of JSON that can't be read is refused by its line number, and by its name if that could be
+  read. NaN, Infinity, a comment, a last comma or text that isn't UTF-8 gets a line refused, in any
+  field, but doesn't hide its name. A line that's cut short has no name, and a name has to be a
+  string.
 - A null in place of a grab's name, edges or amounts, or among them, is refused with only its place,
   as in `"edges": is null`.
 - A grab that repeats `grab`, `edges` or `amounts` is refused, by its last name.
 - Blank lines get no answer, but count in line numbers. A grab's other JSON fields are ignored, and
   grabs may share a name.
+- A table's lines end in LF or CRLF, or at the input's end. Any other CR is part of its cell.
+- A cell that begins with a quote has to end with one, and double any inside, or it's broken. In
+  other cells a quote is plain text, even after a space.
+- A table's line is blank if it has only commas and ASCII white space: spaces, tabs, CRs and form
+  feeds. It gets no answer, but counts in line numbers. The first other line is the header. Blank
+  input prints nothing, and exits with 0.
+- Headings may repeat, and edges needn't be next to each other. The first heading is never an edge.
+- A table's numbers are written as in the end-member file, and may be quoted. Only spaces are
+  ignored around them, and not tabs. One that's too large for a float isn't a number.
+- Anything but spaces under the last edge, even 0, counts as one more amount.
+- A header that isn't UTF-8, has a broken cell or has fewer than two edges prints nothing, and exits
+  with 2. The end-member file's faults come first. Wrong edges only get each row refused.
+- A row is refused for the first of these: it isn't UTF-8, a cell has a broken quote, it isn't as
+  wide as the header, its name is blank, an amount isn't a number, or what JSON would refuse it for.
+- A refused or failed row has its copied cells by position, with U+FFFD for bad bytes. A broken
+  cell, those after it and those that the row lacks are empty.
+- An answer's cell is quoted just when it holds a comma, a quote or a CR, and its line ends in LF. A
+  byte order mark that begins a table is in no cell, and is written before the answers' header.
 - An end member's name is UTF-8, has no `#`, isn't `edges`, and is unique in its file.
 - A file's other faults are reported before end members that can't be told apart. If several are
   that close, only one is named. Within float rounding of 1%, a file may be accepted or refused. A
