@@ -1,0 +1,76 @@
+// Reads a table's header, and by it the grab and the copied cells of each row.
+
+import ./grabs { Grab }
+import ./rows
+
+// Columns count from 0. Each one either has an edge or is copied into the answers.
+pub type Header {
+  pub readonly width: Size,
+  pub readonly edges: List<F64>,
+  pub readonly edge_columns: List<Size>,
+  pub readonly copied_columns: List<Size>,
+}
+
+// Why a line can't be read as a header, or as a grab.
+pub data BadLine { reason: Text }
+
+const spaces = ascii_set(" ")
+
+fn number_in(cell: [u8]) -> F64? { cell.trim_chars(spaces).to_float() }
+
+fn cells_of(line: [u8]) -> List<List<u8>> {
+  if line.utf8() is none { fail BadLine { reason: "it isn't UTF-8" } }
+  row = rows.split(line)
+  if row.is_broken {
+    fail BadLine { reason: "cell {row.cells.size + 1} has a broken quote" }
+  }
+
+  row.cells
+}
+
+pub fn Header.read(line: [u8]) -> Header {
+  headings = cells_of(line)
+  var edges = List<F64>(), edge_columns = List<Size>(), copied_columns = List<Size>()
+  for column, heading in headings {
+    if column > 0 and number_in(heading) is some(edge) {
+      edges.push(edge)
+      edge_columns.push(column)
+    } else {
+      copied_columns.push(column)
+    }
+  }
+
+  if edges.size < 2 {
+    fail BadLine { reason: "it has {edges.size.with_noun("edge", "edges")}, and needs at least 2" }
+  }
+
+  Header { width: headings.size, edges, edge_columns, copied_columns }
+}
+
+pub fn Header.grab_in(self, line: [u8]) -> Grab {
+  cells = cells_of(line)
+  if cells.size != @width {
+    found = cells.size.with_noun("cell", "cells")
+    fail BadLine { reason: "it has {found}, and the header has {@width}" }
+  }
+
+  name = cells[0].utf8() else panic("a cell of a UTF-8 line is UTF-8")
+  if name.is_blank() { fail BadLine { reason: "its name is blank" } }
+
+  var amounts = List<F64>()
+  for at, column in @edge_columns {
+    // No bin starts at the last edge. If there's an amount under it, the grab has one too many.
+    if at == @edge_columns.size - 1 and cells[column].trim_chars(spaces).is_empty() { break }
+
+    amount = number_in(cells[column]) else fail BadLine { reason: "amount {at + 1} isn't a number" }
+    amounts.push(amount)
+  }
+
+  Grab { name, edges: @edges, amounts }
+}
+
+// This takes any line, even one that has no grab. The cells that it lacks are empty.
+pub fn Header.copied_cells(self, line: [u8]) -> List<Text> {
+  cells = rows.split(line).cells
+  @copied_columns.map(column => if column < cells.size { cells[column].utf8_lossy() } else { "" })
+}
