@@ -50,6 +50,11 @@ fn Answer.of(line: Int, grab: Str, outcome: Outcome, names: Names) -> Answer {
   }
 }
 
+// A grab that has been read is answered here, whether it came as JSON or in a table.
+pub fn answer_grab(unmixer: Unmixer, line_number: Int, grab: Grab) -> Answer {
+  Answer.of(line_number, grab.name, unmixer.unmix(grab), unmixer.names)
+}
+
 pub fn answer(unmixer: Unmixer, line_number: Int, line: [u8]) -> Answer {
   claim (result.status is :unmixed) == (result.ppm is not none)
   claim (result.status is :unmixed) == (result.residual is not none)
@@ -100,5 +105,5 @@ pub fn answer(unmixer: Unmixer, line_number: Int, line: [u8]) -> Answer {
     return Answer { line: line_number, grab: e.name, status: :refused, reason: e.reason }
   }
 
-  Answer.of(line_number, grab.name, unmixer.unmix(grab), unmixer.names)
+  answer_grab(unmixer, line_number, grab)
 }

@@ -1,0 +1,68 @@
+import system { FakeDisk }
+import ./rows
+import ./solver { Solver }
+
+// The library reads the real testdata/, so this disk can be empty.
+with Fs, Disk, FileInfo, FileControl = FakeDisk.new()
+
+fn gap() -> Unmixer { Unmixer.open("testdata/gap.txt") }
+
+fn boat_header() -> Header { Header.read("grab,1,2,3,4,boat") }
+
+fn cells_for(unmixer: Unmixer, line: [u8]) -> List<Text> {
+  header = boat_header()
+  answer_cells(answer(unmixer, header, 7, line), header.copied_cells(line), unmixer.names)
+}
+
+test "the answers' header has the copied columns, and one for each end member" {
+  expect headings(["grab", "status"], ["fine", "coarse"]).join("|")
+    == "line|grab|status|status|fine_ppm|coarse_ppm|residual|unexplained|reason"
+}
+
+test "the values that an answer lacks are empty" {
+  unmixer = gap()
+  expect cells_for(unmixer, "G1,1,1,2,,Tern").join("|")
+    == "7|G1|Tern|unmixed|333333|666667|0.25|250000|"
+  expect cells_for(unmixer, "G1,1,x,2,,Tern").join("|")
+    == "7|G1|Tern|refused|||||amount 2 isn't a number"
+
+  Solver.fit.answer_next(:timed_out)
+  expect cells_for(unmixer, "G1,1,1,2,,Tern").join("|")
+    == "7|G1|Tern|failed|||||the solver took too long"
+}
+
+table Amount | text: Str {
+  zero       | "0"
+  minus_zero | "-0"
+  one        | "1"
+  tenth      | "0.1"
+  faint      | "1E-300"
+  huge       | "1.7e308"
+  negative   | "-2"
+}
+
+test "a row gets the answer that its grab gets as JSON" (
+  amounts: [Amount; 3],
+  extra: Amount?,
+  has_other_edges: Bool,
+) {
+  unmixer = gap()
+  edges = if has_other_edges { "1,2,3.5,4" } else { "1,2,3,4" }
+  listed = amounts.map(amount => amount.text).join(",")
+  row = "G1,{listed},{extra?.text else ""}"
+  object = `{"grab":"G1","edges":[` + edges + `],"amounts":[` + row[3..].trim_suffix(",") + "]}"
+  expect answer(unmixer, Header.read("grab,{edges}"), 7, row) == answers.answer(unmixer, 7, object)
+}
+
+test "a damaged row gets a whole row that reads back, and never troubles the solver" (
+  position: u8,
+  byte: u8?,
+) {
+  var line = copy `"G""1",.5,"1e2",20,,"Ærø, II"`.bytes
+  at = Int(position) % line.size
+  if byte is some(replacement) { line[at] = replacement } else { line.truncate(at) }
+
+  cells = cells_for(gap(), line)
+  expect cells.size == 9 and cells[3] != "failed"
+  expect rows.split(rows.join(cells)).cells == cells.map(cell => copy cell.bytes)
+}
