@@ -1,4 +1,4 @@
-// unmix END_MEMBERS
+// unmix [--table] END_MEMBERS
 //
 // Reads a grab from each line of standard input, and answers it at once on standard output.
 import cli
@@ -6,14 +6,20 @@ import io
 import json
 import system
 import ./answers
+import ./headers { Header }
+import ./rows
+import ./tables
 import ./unmixer { Unmixer }
 
 // Unmixes the grabs on standard input, one JSON object to a line, into the file's end members.
-data Options { file: cli.File }
+data Options {
+  file: cli.File,
+  is_table: Bool,  // read a CSV table in place of JSON, and answer with one
+}
 
-Options is cli.Cli { file as "END_MEMBERS" }
+Options is cli.Cli { file as "END_MEMBERS", is_table as "--table" }
 
-type StreamError = read_failed(io.Error) | write_failed(io.Error)
+type StreamError = read_failed(io.Error) | write_failed(io.Error) | bad_header(Text)
 
 spec fn is_blank(line: [u8]) -> Bool {
   every byte in line { byte is ' ' | '\t' | '\n' | '\r' | 0x0c }
@@ -80,28 +86,89 @@ fn serve(unmixer: Unmixer) -> Bool {
   }
 }
 
+const byte_order_mark = "\u{feff}"
+
+// `read_line` drops the mark, so this looks ahead. It asks for one byte at a time, so that it never
+// waits for more than the first line.
+fn starts_with_mark(edit input: io.Reader) -> Bool {
+  for at, byte in byte_order_mark.bytes {
+    if input.fill(at + 1) <= at or input.buffered()[at] != byte { return false }
+  }
+
+  true
+}
+
+// Like `serve`, for a table. Its first line that isn't blank is answered with the answers' header.
+fn serve_table(unmixer: Unmixer) -> Bool {
+  var input = io.stdin(), line_number = 0, all_unmixed = true, known_header: Header? = none
+  has_mark = starts_with_mark(edit input) catch e { fail StreamError.read_failed(e) }
+  loop {
+    next = input.read_line() catch e { fail StreamError.read_failed(e) }
+    line = next else return all_unmixed
+    line_number += 1
+    if rows.is_blank(line) { continue }
+
+    written = if known_header is some(header) {
+      answer = tables.answer(unmixer, header, line_number, line)
+      if answer.status is not :unmixed { all_unmixed = false }
+      rows.join(tables.answer_cells(answer, header.copied_cells(line), unmixer.names))
+    } else {
+      header = Header.read(line) catch e { fail StreamError.bad_header(e.reason) }
+      known_header = header
+      headings = rows.join(tables.headings(header.copied_cells(line), unmixer.names))
+      if has_mark { concat([byte_order_mark, headings]) } else { headings }
+    }
+
+    io.write_stdout(written + ['\n']) catch e { fail StreamError.write_failed(e) }
+  }
+}
+
 fn main() -> u8 {
-  claim cli.read<Options> failed _ or Unmixer.open failed _ or serve called
+  claim cli.read<Options> failed _ or Unmixer.open failed _ or serve called or serve_table called
+  claim before serve(_) {
+    any cli.read<Options>(_) returned options { not options.is_table }
+  }
+
+  claim before serve_table(_) {
+    any cli.read<Options>(_) returned options { options.is_table }
+  }
+
   claim every serve(_) returned all_unmixed {
     result == if all_unmixed { 0 } else { 1 }
   }
 
+  claim every serve_table(_) returned all_unmixed {
+    result == if all_unmixed { 0 } else { 1 }
+  }
+
   claim if serve failed _ { result == 3 }
-  claim if Unmixer.open failed _ { result == 2 and serve never called }
+  claim every serve_table(_) failed e {
+    result == if e is :bad_header(_) { 2 } else { 3 }
+  }
+
+  claim if Unmixer.open failed _ {
+    result == 2 and serve never called and serve_table never called
+  }
 
   // Nothing else takes a line of input, or prints among the answers. cli prints --help and the
   // like.
-  claim serve.calls.size <= 1
-  claim never uses Stdin except [serve]
-  claim never uses Stdout except [serve, cli.read, cli.report]
+  claim serve.calls.size + serve_table.calls.size <= 1
+  claim never uses Stdin except [serve, serve_table]
+  claim never uses Stdout except [serve, serve_table, cli.read, cli.report]
 
   options = cli.read<Options>("unmix") catch e { return cli.report(e) }
   unmixer = Unmixer.open(options.file.path()) catch e {
     return io.report(2, "unmix: {options.file}: {system.unquoted_line(e.reason)}")
   }
 
-  all_unmixed = serve(unmixer) catch failure {
+  all_unmixed = (if options.is_table {
+    serve_table(unmixer)
+  } else {
+    serve(unmixer)
+  }) catch failure {
     return match failure {
+      :bad_header(reason) =>
+        io.report(2, "unmix: can't use the table's header: {system.unquoted_line(reason)}")
       :read_failed(e) => io.report(3, "unmix: can't read the grabs: {e}")
       :write_failed(e) => io.report(3, "unmix: an answer was lost: {e}")
     }

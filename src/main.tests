@@ -197,3 +197,164 @@ test "the service stops if nobody is reading its answers" with scenarios {
     expect service.wait_for_exit(5s) == 3
   })
 }
+
+fn expect_table(members: Str, input: Str, exit_code: u8, stdout: Str) {
+  with_tool(() => {
+    expect run_command("--table testdata/{members}.txt", input: input)
+      == CommandResult { exit_code, stdout }
+  })
+}
+
+test "a table is answered with a table, which keeps its other columns" with scenarios {
+  input = lines([
+    "Sample,lat,lon,0.5,4,16,63,125,250,500,depth m",
+    "NS-041,54.1200,3.0750,12,15,19,17,24,13,,41.0",
+    "NS-042,54.1310,3.0810,40,31,22,6,1,0,,58.5",
+    "NS-043,54.1420,3.0870,0,0,2,10,28,60,,22.0",
+  ])
+  stdout = lines([
+    "line,Sample,lat,lon,depth m,status,mud_ppm,silt_ppm,sand_ppm,residual,unexplained,reason",
+    "2,NS-041,54.1200,3.0750,41.0,unmixed,215297,284682,500021,0.019800774687699793,25056,",
+    "3,NS-042,54.1310,3.0810,58.5,unmixed,765288,210439,24273,0.019210328911711618,20443,",
+    "4,NS-043,54.1420,3.0870,22.0,unmixed,0,0,1000000,0.4199362795392171,380986,",
+  ])
+  expect_table("shelf", input, 0, stdout)
+}
+
+test "a spreadsheet's table keeps its byte order mark, and the text of its cells" with scenarios {
+  sent: List<Str> = [
+    "\u{feff},,",
+    `2026,4.0,status, 2 ,"0",-1E0,"notes, ""field""",status`,
+    `"Sørlandet, 3",.5, kept , 25E-2 ,"+0.25", ,"said ""shelly""",`,
+    "",
+    ", ,,,,,,",
+    `007,0,"new",1,3.,,5" core,63`,
+  ]
+  stdout = "\u{feff}" + lines([
+    `line,2026,status,"notes, ""field""",status,status,"fine,grey_ppm",coarse_ppm,`
+      + "residual,unexplained,reason",
+    `3,"Sørlandet, 3", kept ,"said ""shelly""",,unmixed,500000,500000,0,0,`,
+    `6,007,new,"5"" core",63,unmixed,0,1000000,0.3535533905932738,250000,`,
+  ])
+  expect_table("comma_phi", sent.join("\r\n"), 0, stdout)
+}
+
+test "a row that can't be read is refused, and doesn't affect the next" with scenarios {
+  input = lines([
+    "grab,note,2,16,63,500,2000,boat",
+    `G1,"no end,1,1,2,0,,Tern`,
+    "G2,ok,1,1,2,0,,Tern",
+    `G3,ok,1,1,2,0,,"Tern" II`,
+    "G4,soft, grey,1,1,2,0,,Tern",
+    "G5,ok,1,1,2,0",
+    "G6",
+    " ,ok,x,1,2,0,,Tern",
+    `"G8,ok,1,1,2,0,,Tern`,
+  ])
+  stdout = lines([
+    "line,grab,note,boat,status,mud_ppm,sand_ppm,residual,unexplained,reason",
+    "2,G1,,,refused,,,,,cell 2 has a broken quote",
+    "3,G2,ok,Tern,unmixed,500000,500000,0,0,",
+    "4,G3,ok,,refused,,,,,cell 8 has a broken quote",
+    `5,G4,soft,,refused,,,,,"it has 9 cells, and the header has 8"`,
+    `6,G5,ok,,refused,,,,,"it has 6 cells, and the header has 8"`,
+    `7,G6,,,refused,,,,,"it has 1 cell, and the header has 8"`,
+    "8, ,ok,Tern,refused,,,,,its name is blank",
+    "9,,,,refused,,,,,cell 1 has a broken quote",
+  ])
+  expect_table("two", input, 1, stdout)
+}
+
+const two_header = "line,grab,boat,status,mud_ppm,sand_ppm,residual,unexplained,reason"
+
+test "a row's amounts have to be numbers, and then a distribution" with scenarios {
+  input = lines([
+    "grab,2,16,63,500,2000,boat",
+    "G1,1,,2,0,,Tern",
+    "G2,-1,1,n/a,NaN,,Tern",
+    `G3,"1,5",1,2,0,,Tern`,
+    "G4,1,1,1e999,0,,Tern",
+    "G5,1,-1,2,0,,Tern",
+    "G6,0,0,0,0,,Tern",
+    "G7,0,0,0,5,,Tern",
+    "G8,1,1,2,0,0,Tern",
+    "G9,1,1,2,0,-,Tern",
+    "G10,1,1,2,4,,Tern",
+  ])
+  stdout = lines([
+    two_header,
+    "2,G1,Tern,refused,,,,,amount 2 isn't a number",
+    "3,G2,Tern,refused,,,,,amount 3 isn't a number",
+    "4,G3,Tern,refused,,,,,amount 1 isn't a number",
+    "5,G4,Tern,refused,,,,,amount 3 isn't a number",
+    "6,G5,Tern,refused,,,,,amount 2 is negative",
+    "7,G6,Tern,refused,,,,,all of its amounts are zero",
+    "8,G7,Tern,refused,,,,,no end member has grains of its sizes",
+    `9,G8,Tern,refused,,,,,"its bins don't match: it has 5 amounts, and needs 4"`,
+    "10,G9,Tern,refused,,,,,amount 5 isn't a number",
+    "11,G10,Tern,unmixed,500000,500000,0.5,500000,",
+  ])
+  expect_table("two", input, 1, stdout)
+}
+
+test "a header with the wrong edges gets each row refused by name" with scenarios {
+  input = lines([
+    "grab,2,16,62.5,500,2000,boat",
+    "G1,1,1,2,0,,Tern",
+    "G2,1,1,?,0,,Tern",
+    "G3,1,-1,2,0,,Skua",
+  ])
+  stdout = lines([
+    two_header,
+    `2,G1,Tern,refused,,,,,"its bins don't match: edge 3 is 62.5, and the file's is 63"`,
+    "3,G2,Tern,refused,,,,,amount 3 isn't a number",
+    `4,G3,Skua,refused,,,,,"its bins don't match: edge 3 is 62.5, and the file's is 63"`,
+  ])
+  expect_table("two", input, 1, stdout)
+}
+
+test "nothing is printed for a bad header, and the end-member file's faults come first"
+    with scenarios {
+  input = each("", "\u{feff}") + lines(["grab;2;16;63;500;2000", "G1;1;1;2;0;"])
+  (members, reason) = each(
+    ("two", "can't use the table's header: it has 0 edges, and needs at least 2"),
+    ("bad/till", "testdata/bad/till.txt: till can't be told apart from the others"),
+  )
+  with_tool(() => {
+    expect run_command("--table testdata/{members}.txt", input: input)
+      == CommandResult { exit_code: 2, stderr: "unmix: {reason}\n" }
+  })
+}
+
+test "a table with no rows gets just a header" with scenarios {
+  stdout = "line,grab,status,mud_ppm,sand_ppm,residual,unexplained,reason\n"
+  expect_table("two", "\ngrab,2,16,63,500,2000\n,,,,,\n", 0, stdout)
+}
+
+test "a blank table gets nothing" with scenarios {
+  expect_table("two", each("", "\u{feff}") + each("", "\n , ,\r\n"), 0, "")
+}
+
+test "a header and a row are each answered while the input is still open" with scenarios {
+  with_tool(() => {
+    service = start_command("--table testdata/two.txt")
+    service.type_text("grab,2,16,63,500,2000,boat\n")
+    expect becomes_true(5s, () => service.stdout() == lines([two_header]))
+
+    service.type_text("G1,1,1,2,0,,Tern\n")
+    answered = lines([two_header, "2,G1,Tern,unmixed,500000,500000,0,0,"])
+    expect becomes_true(5s, () => service.stdout() == answered)
+
+    service.close_output()
+    service.type_text("G2,1,1,2,0,,Tern\n")
+    expect service.wait_for_exit(5s) == 3
+  })
+}
+
+test "a header that's shorter than a byte order mark is refused at once" with scenarios {
+  with_tool(() => {
+    service = start_command("--table testdata/two.txt")
+    service.type_text("a\n")
+    expect service.wait_for_exit(5s) == 2
+  })
+}

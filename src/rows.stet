@@ -6,6 +6,9 @@
 // If a cell is broken, `cells` has only those before it.
 pub data Row { cells: List<List<u8>>, is_broken: Bool }
 
+// A spreadsheet saves an empty row as its commas.
+pub fn is_blank(line: [u8]) -> Bool { line.all(byte => byte == ',' or byte.is_space()) }
+
 // A quote inside a quoted cell either ends it or is the first of two, which the next byte decides.
 type Place = cell_start | unquoted | quoted | after_quote
 

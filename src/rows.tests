@@ -2,6 +2,11 @@ fn row_of(cells: [Text], is_broken: Bool = false) -> Row {
   Row { cells: cells.map(cell => copy cell.bytes), is_broken }
 }
 
+test "a line of only commas and white space is blank" {
+  expect is_blank(each("", ",,", " ,\t,\u{c}\r"))
+  expect not is_blank(each(",0,", `"",""`, "\u{a0}", "\u{feff}"))
+}
+
 test "commas split cells, which keep their spaces" {
   expect split("a, b ,,c\r,") == row_of(["a", " b ", "", "c\r", ""])
   expect split("") == row_of([""])
