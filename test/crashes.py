@@ -6,7 +6,7 @@ import signal
 import time
 from pathlib import Path
 
-from service import Service
+from service import Service, TableService
 
 MEMBERS = """edges 0.5 4 16 63 125 250 500
 mud  50 35 15  0  0  0
@@ -92,6 +92,17 @@ assert f"from {members.resolve()}: it has changed since the service started" in 
 
 # A last crash doesn't spoil the exit, whose code says that some grabs failed.
 service.crash()
+assert service.finish() == 1
+
+# A row of a table fails and recovers in the same way.
+service = TableService(members, GRAB["edges"])
+assert service.ask(GRAB) == first
+members.unlink()
+service.crash()
+assert service.ask(GRAB) == {
+    "grab": "G1", "status": "failed", "reason": "the solver crashed, gave an invalid answer or couldn't be rebuilt"}
+replace_members(MEMBERS)
+assert service.ask(GRAB) == first
 assert service.finish() == 1
 
 # A crash while it first reads the file means that it couldn't start. A lease on the file

@@ -1,5 +1,6 @@
 #!/usr/bin/env python3
-"""Checks that a grab's answer doesn't depend on crashes, or on the grabs that came before it.
+"""Checks that a grab's answer doesn't depend on crashes, on the grabs that came before it, or on
+whether it's sent as JSON or in a table.
 
 These end members can only just be told apart, so each grab has one best fit, but many ways to reach
 it, which round differently. Any state, address or random number that the library let into its
@@ -12,7 +13,7 @@ from itertools import combinations
 from pathlib import Path
 
 from model import dot, most_alike, normalized
-from service import Service
+from service import Service, TableService
 
 SHAPES = {
     "mud": [50, 35, 15, 0, 0, 0],
@@ -68,41 +69,44 @@ undisturbed = Service("members.txt")
 expected = {grab["grab"]: undisturbed.ask(grab) for grab in grabs}
 assert undisturbed.finish() == 0
 
-service = Service("members.txt")
 
-
-def send_all():
+def send_all(service):
     for grab in rng.sample(grabs, len(grabs)):
         service.send(grab)
 
 
-def check_next():
+def check_next(service):
     answer = service.receive()
     assert answer == expected[answer["grab"]], (answer, expected[answer["grab"]])
 
 
-# Each grab is the first that a new library sees.
-for grab in grabs:
-    service.send(grab)
-    check_next()
-    service.crash()
+def check_crashes(service):
+    # Each grab is the first that a new library sees.
+    for grab in grabs:
+        service.send(grab)
+        check_next(service)
+        service.crash()
 
-# The grabs come in another order after each crash.
-for how in [signal.SIGSEGV, signal.SIGABRT, signal.SIGKILL]:
-    send_all()
-    for _ in grabs:
-        check_next()
-    service.crash(how)
+    # The grabs come in another order after each crash.
+    for how in [signal.SIGSEGV, signal.SIGABRT, signal.SIGKILL]:
+        send_all(service)
+        for _ in grabs:
+            check_next(service)
+        service.crash(how)
 
-# It crashes in one grab's call, with all the others waiting behind it.
-for _ in range(3):
-    service.send(grabs[0])
-    check_next()
-    service.hang()
-    send_all()
-    time.sleep(0.2)
-    service.crash()
-    for _ in grabs:
-        check_next()
+    # It crashes in one grab's call, with all the others waiting behind it.
+    for _ in range(3):
+        service.send(grabs[0])
+        check_next(service)
+        service.hang()
+        send_all(service)
+        time.sleep(0.2)
+        service.crash()
+        for _ in grabs:
+            check_next(service)
 
-assert service.finish() == 0
+    assert service.finish() == 0
+
+
+check_crashes(Service("members.txt"))
+check_crashes(TableService("members.txt", EDGES))

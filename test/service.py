@@ -1,4 +1,5 @@
 """Runs the built program, $PROGRAM, for the scripts that crash or hang its library."""
+import csv
 import json
 import os
 import signal
@@ -13,8 +14,8 @@ def children(pid):
 
 
 class Service:
-    def __init__(self, members):
-        self.process = subprocess.Popen([os.environ["PROGRAM"], members], text=True, bufsize=1,
+    def __init__(self, *args):
+        self.process = subprocess.Popen([os.environ["PROGRAM"], *args], text=True, bufsize=1,
                                         stdin=subprocess.PIPE, stdout=subprocess.PIPE,
                                         stderr=open("log", "w"))
         self.sent = []
@@ -24,9 +25,12 @@ class Service:
         self.sent.append(grab)
         print(json.dumps(grab), file=self.process.stdin)
 
+    def read_answer(self):
+        return json.loads(self.process.stdout.readline())
+
     def receive(self):
         """Checks that the next answer is the next grab's, and returns it without its line number."""
-        answer = json.loads(self.process.stdout.readline())
+        answer = self.read_answer()
         assert answer["grab"] == self.sent[self.answered]["grab"], answer
         self.answered += 1
         assert answer.pop("line") == self.answered, answer
@@ -65,3 +69,22 @@ class Service:
         self.process.stdin.close()
         assert self.answered == len(self.sent) and self.process.stdout.read() == ""
         return self.process.wait()
+
+
+class TableService(Service):
+    """Sends each grab as a row of a table, and returns its answer as JSON would have it."""
+
+    def __init__(self, members, edges):
+        super().__init__("--table", members)
+        print("grab", *edges, sep=",", file=self.process.stdin)
+        self.answers = csv.DictReader(self.process.stdout)
+
+    def send(self, grab):
+        self.sent.append(grab)
+        print(grab["grab"], *grab["amounts"], "", sep=",", file=self.process.stdin)
+
+    def read_answer(self):
+        row = {heading: cell for heading, cell in next(self.answers).items() if cell}
+        ppm = {heading[:-4]: int(row.pop(heading)) for heading in list(row) if heading.endswith("_ppm")}
+        numbers = {heading: json.loads(row[heading]) for heading in ["residual", "unexplained"] if heading in row}
+        return {**row, **numbers, **({"ppm": ppm} if ppm else {}), "line": int(row["line"]) - 1}
