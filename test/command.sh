@@ -25,6 +25,9 @@ grep -qxF 'unmix: missing.txt: No such file or directory' err
 expect_exit 3 "$PROGRAM" members.txt < .
 grep -qF "unmix: can't read the grabs" err
 
+expect_exit 3 "$PROGRAM" --table members.txt < .
+grep -qF "unmix: can't read the grabs" err
+
 expect_exit 2 "$PROGRAM" < grabs
 
 expect_exit 0 "$PROGRAM" --help

@@ -20,7 +20,7 @@ def check(members, bins, grabs):
         for member, bell in enumerate(bells):
             print(f"em{member}", *bell, file=file)
 
-    mixes, lines = [], []
+    mixes, lines, rows = [], [], []
     for _ in range(10):
         cuts = [0, *sorted(rng.randrange(1_000_000) for _ in range(members - 1)), 1_000_000]
         shares = [high - low for low, high in zip(cuts, cuts[1:])]
@@ -28,6 +28,7 @@ def check(members, bins, grabs):
         amounts = [sum(w * part for w, part in zip(weights, parts)) for parts in zip(*bells)]
         mixes.append(shares)
         lines.append(json.dumps({"grab": "G", "edges": edges, "amounts": amounts}) + "\n")
+        rows.append(",".join(["G", *map(str, amounts), "\n"]))
 
     sent = "".join(lines) * (grabs // 10)
     started = time.monotonic()
@@ -39,6 +40,15 @@ def check(members, bins, grabs):
     for at, answer in enumerate(answers):
         assert list(answer["ppm"].values()) == mixes[at % 10], answer
         assert 0 <= answer["residual"] < 1e-12 and answer["unexplained"] == 0, answer
+
+    sent = ",".join(["grab", *map(str, edges)]) + "\n" + "".join(rows) * (grabs // 10)
+    started = time.monotonic()
+    output = subprocess.check_output([os.environ["PROGRAM"], "--table", "members.txt"], input=sent, text=True)
+    print(f"the same, as a table: {time.monotonic() - started:.1f} s")
+
+    for row, answer in zip(output.splitlines()[1:], answers, strict=True):
+        numbers = [*answer["ppm"].values(), answer["residual"], answer["unexplained"]]
+        assert [float(cell) for cell in row.split(",")[3:-1]] == numbers, row
 
 
 check(members=5, bins=100, grabs=30_000)

@@ -1,0 +1,135 @@
+#!/usr/bin/env python3
+"""Compares all that the built program, $PROGRAM, prints for messy tables with a plain model.
+
+The model reads and writes the table. It gets each grab's answer by sending it as JSON.
+"""
+import json
+import math
+import os
+import random
+import re
+import subprocess
+from pathlib import Path
+
+MARK = b"\xef\xbb\xbf"
+NAMES = ["mud", 'sand,"grey"']
+CELL = re.compile(r'(?:"((?:[^"]|"")*)"|((?!")[^,]*))(,|\Z)')
+NUMBER = re.compile(r" *[+-]?([0-9]+\.?[0-9]*|\.[0-9]+)([eE][+-]?[0-9]+)? *")
+
+rng = random.Random(1)
+Path("members.txt").write_text(f"edges 1 2 4 8\n{NAMES[0]} 3 1 0\n{NAMES[1]} 1 3 0\n")
+
+
+def run(sent, *options):
+    return subprocess.run([os.environ["PROGRAM"], *options, "members.txt"], input=sent, capture_output=True)
+
+
+def read(line):
+    """Returns the cells before any broken one, and what's wrong with the line's text, if anything."""
+    text, cells, at = line.decode(errors="replace"), [], 0
+    fault = None if text.encode() == line else "it isn't UTF-8"
+    while match := CELL.match(text, at):
+        cells.append(match[2] if match[1] is None else match[1].replace('""', '"'))
+        at = match.end()
+        if not match[3]:
+            return cells, fault
+    return cells, fault or f"cell {len(cells) + 1} has a broken quote"
+
+
+def is_number(cell):
+    return NUMBER.fullmatch(cell) and math.isfinite(float(cell))
+
+
+def written(cells):
+    quoted = ['"' + cell.replace('"', '""') + '"' if re.search('[,"\r]', cell) else cell for cell in cells]
+    return (",".join(quoted) + "\n").encode()
+
+
+def grab_or_reason(line, headings, edge_columns):
+    cells, fault = read(line)
+    if fault:
+        return fault
+    if len(cells) != len(headings):
+        return f"it has {len(cells)} cell{'s' * (len(cells) != 1)}, and the header has {len(headings)}"
+    if not cells[0].strip().strip("\ufeff \t\r"):
+        return "its name is blank"
+    amounts = [cells[column] for column in edge_columns]
+    if not amounts[-1].strip(" "):
+        amounts.pop()
+    for number, amount in enumerate(amounts, start=1):
+        if not is_number(amount):
+            return f"amount {number} isn't a number"
+    return {"grab": cells[0], "edges": [float(headings[column]) for column in edge_columns],
+            "amounts": [float(amount) for amount in amounts]}
+
+
+def model(table):
+    """Returns the exit code and the output."""
+    numbered = enumerate(re.split(b"\r?\n", table.removeprefix(MARK)), start=1)
+    lines = [(number, line) for number, line in numbered if line.strip(b", \t\r\f")]
+    if not lines:
+        return 0, b""
+    headings, fault = read(lines.pop(0)[1])
+    edge_columns = [column for column in range(1, len(headings)) if is_number(headings[column])]
+    if fault or len(edge_columns) < 2:
+        return 2, b""
+
+    def copied(cells):
+        return [cell for column, cell in enumerate((cells + [""] * len(headings))[:len(headings)])
+                if column not in edge_columns]
+
+    grabs = [grab_or_reason(line, headings, edge_columns) for _, line in lines]
+    sent = "".join(json.dumps(grab) + "\n" for grab in grabs if isinstance(grab, dict))
+    answers = (json.loads(line, parse_int=str, parse_float=str) for line in run(sent.encode()).stdout.splitlines())
+    measures = ["residual", "unexplained", "reason"]
+    code, output = 0, MARK * table.startswith(MARK)
+    output += written(["line", *copied(headings), "status", *(name + "_ppm" for name in NAMES), *measures])
+    for (number, line), grab in zip(lines, grabs):
+        answer = next(answers) if isinstance(grab, dict) else {"status": "refused", "reason": grab}
+        code |= answer["status"] != "unmixed"
+        output += written([str(number), *copied(read(line)[0]), answer["status"],
+                           *(answer.get("ppm", {}).get(name, "") for name in NAMES),
+                           *(answer.get(measure, "") for measure in measures)])
+    return code, output
+
+
+def junk():
+    pieces = [b",", b'"', b'""', b" ", b"\t", b"\r", b"a", b"1", b"-", b".", b"e", b"\0", b"\xff", b"\xe2\x82", MARK]
+    return b"".join(rng.choices(pieces, k=rng.randrange(4)))
+
+
+def spelled(cell):
+    if rng.random() < 0.03:
+        return junk()
+    return b'"' + cell.replace(b'"', b'""') + b'"' if b"," in cell or rng.random() < 0.2 else cell
+
+
+def amount():
+    return rng.choice([b"0", b"0", b" 3. ", b"+.5", b"1E-05", b"1e-999", b"-0", b"%.25f" % rng.random()])
+
+
+def random_table():
+    columns = [(b"1", amount), (b"2.0", amount), (b" 4", amount), (b"8e0", lambda: rng.choice([b"", b" "]))]
+    for _ in range(rng.randrange(4)):
+        columns.insert(rng.randrange(len(columns) + 1), (b"note" + junk()[:1], junk))
+    columns.insert(0, (rng.choice([b"grab", b"", b"1", MARK]), lambda: "Ø".encode() + junk()[:1]))
+
+    lines = [rng.choice([b"", b", ,\t"]) for _ in range(rng.randrange(3))]
+    lines.append(b",".join(spelled(heading) for heading, _ in columns))
+    for _ in range(40):
+        lines.append(junk() if rng.random() < 0.1 else b",".join(spelled(cell()) for _, cell in columns))
+    ended = b"".join(line + rng.choice([b"\n", b"\r\n"]) for line in lines)
+    return rng.choice([b"", MARK]) + rng.choice([ended, ended[:-1]])
+
+
+seen = b""
+for _ in range(150):
+    table = random_table()
+    result = run(table, "--table")
+    assert (result.returncode, result.stdout) == model(table), (table, result)
+    assert (b"header" in result.stderr) == (result.returncode == 2), result
+    seen += result.stdout + result.stderr
+
+for words in ["unmixed", "UTF-8", "broken", "1 cell,", "cells,", "blank", "a number", "negative", "zero", "its sizes",
+              "4 amounts", "edges, and the file", "table's header"]:
+    assert words.encode() in seen, f"no table had an answer with {words!r}"
