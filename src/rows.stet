@@ -3,6 +3,8 @@
 // lib/csv doesn't fit. It lets a cell span lines, gives none of a broken row's cells, and quotes a
 // cell that starts with a byte order mark.
 
+part proofs/rows
+
 // If a cell is broken, `cells` has only those before it.
 pub data Row { cells: List<List<u8>>, is_broken: Bool }
 
@@ -13,8 +15,14 @@ pub fn is_blank(line: [u8]) -> Bool { line.all(byte => byte == ',' or byte.is_sp
 type Place = cell_start | unquoted | quoted | after_quote
 
 pub fn split(line: [u8]) -> Row {
+  claim if scanned(line).is_whole() {
+    not result.is_broken and result.cells == scanned(line).all_cells()
+  }
+
   var cells = List<List<u8>>(), cell = List<u8>(), place = Place.cell_start
-  for byte in line {
+  for at, byte in line {
+    invariant scanned(line[..at]) == Scan { cells, cell, place }
+
     match (place, byte) {
       (:cell_start, '"') => place = :quoted
       (:quoted, '"') => place = :after_quote
@@ -26,7 +34,10 @@ pub fn split(line: [u8]) -> Row {
         cells.push(replace(edit cell, []))
         place = :cell_start
       }
-      (:after_quote, _) => return Row { cells, is_broken: true }
+      (:after_quote, _) => {
+        proof stays_broken(line, at + 1)
+        return Row { cells, is_broken: true }
+      }
       (:cell_start | :unquoted, _) => {
         cell.push(byte)
         place = :unquoted
@@ -39,11 +50,32 @@ pub fn split(line: [u8]) -> Row {
   Row { cells, is_broken: false }
 }
 
+pub spec fn in_quotes(cell: [u8]) -> [u8] { ['"'] + with_doubled_quotes(cell) + ['"'] }
+
+pub spec fn with_doubled_quotes(cell: [u8]) -> [u8] {
+  last = cell.last() else return []
+  with_doubled_quotes(cell[..cell.size - 1]) + if last == '"' { ['"', '"'] } else { [last] }
+}
+
+pub spec fn as_written(cell: [u8]) -> [u8] {
+  if cell.has(',') or cell.has('"') or cell.has('\r') { in_quotes(cell) } else { cell }
+}
+
+pub spec fn line_of(cells: [Text]) -> [u8] {
+  last = cells.last() else return []
+  if cells.size == 1 { return as_written(last) }
+  line_of(cells[..cells.size - 1]) + [','] + as_written(last)
+}
+
 fn escape(cell: [u8]) -> List<u8> {
+  claim result == as_written(cell)
+
   if not cell.any(byte => byte is ',' | '"' | '\r') { return copy cell }
 
   var quoted: List<u8> = ['"']
-  for byte in cell {
+  for at, byte in cell {
+    invariant quoted == ['"'] + with_doubled_quotes(cell[..at])
+
     if byte == '"' { quoted.push('"') }
     quoted.push(byte)
   }
@@ -54,11 +86,24 @@ fn escape(cell: [u8]) -> List<u8> {
 
 // The line has no ending.
 pub fn join(cells: [Text]) -> List<u8> {
+  claim result == line_of(cells)
+
   var line = List<u8>()
   for at, cell in cells {
+    invariant line == line_of(cells[..at])
+
     if at > 0 { line.push(',') }
     line.extend(escape(cell))
   }
 
   line
+}
+
+pub proof fn joined_cells_read_back(cells: [Text]) {
+  require cells.size > 0
+
+  claim not split(join(cells)).is_broken and split(join(cells)).cells.size == cells.size
+  claim every at, cell in cells { split(join(cells)).cells[at] == cell.bytes }
+
+  scan_line(cells)
 }
