@@ -50,31 +50,41 @@ fn Answer.of(line: Int, grab: Str, outcome: Outcome, names: Names) -> Answer {
   }
 }
 
+pub spec fn Answer.is_well_formed(self) -> Bool {
+  (@status is :unmixed) == (@ppm is not none)
+    and (@status is :unmixed) == (@residual is not none)
+    and (@status is :unmixed) == (@unexplained is not none)
+    and (@status is :unmixed) == (@reason is none)
+    and (if @ppm is some(ppm) {
+      ppm.values().sum() == 1_000_000 and every share in ppm.values() { share >= 0 }
+    })
+    and (if @residual is some(residual) { residual >= 0.0 })
+    and (if @unexplained is some(unexplained) { 0 <= unexplained <= 1_000_000 })
+}
+
+// Its numbers are those that `unmix` returned, and so is its status if that was called.
+pub spec fn Answer.reports_outcome(self, names: [Text]) -> Bool {
+  (if @ppm is some(ppm) {
+    any Unmixer.unmix(_, _) returned :unmixed(mix) {
+      ppm.keys() == names
+        and ppm.values() == mix.shares
+        and @residual == mix.residual
+        and @unexplained == mix.unexplained
+    }
+  })
+    and every Unmixer.unmix(_, _) returned outcome {
+      (@status is :unmixed) == (outcome is :unmixed(_))
+        and (@status is :refused) == (outcome is :refused(_))
+    }
+}
+
 // A grab that has been read is answered here, whether it came as JSON or in a table.
 pub fn answer_grab(unmixer: Unmixer, line_number: Int, grab: Grab) -> Answer {
   Answer.of(line_number, grab.name, unmixer.unmix(grab), unmixer.names)
 }
 
 pub fn answer(unmixer: Unmixer, line_number: Int, line: [u8]) -> Answer {
-  claim (result.status is :unmixed) == (result.ppm is not none)
-  claim (result.status is :unmixed) == (result.residual is not none)
-  claim (result.status is :unmixed) == (result.unexplained is not none)
-  claim (result.status is :unmixed) == (result.reason is none)
-  claim if result.ppm is some(ppm) {
-    ppm.values().sum() == 1_000_000 and every share in ppm.values() { share >= 0 }
-  }
-
-  claim if result.residual is some(residual) { residual >= 0.0 }
-  claim if result.unexplained is some(unexplained) { 0 <= unexplained <= 1_000_000 }
-  claim if result.ppm is some(ppm) {
-    any Unmixer.unmix(_, _) returned :unmixed(mix) {
-      ppm.keys() == unmixer.names
-        and ppm.values() == mix.shares
-        and result.residual == mix.residual
-        and result.unexplained == mix.unexplained
-    }
-  }
-
+  claim result.is_well_formed() and result.reports_outcome(unmixer.names)
   claim every Grab.read(_) returned grab {
     result.grab == grab.name and if not grab.has_bins(unmixer.edges) { result.status is :refused }
   }
@@ -94,11 +104,6 @@ pub fn answer(unmixer: Unmixer, line_number: Int, line: [u8]) -> Answer {
   claim Grab.read failed _ or Unmixer.unmix called
   claim before Unmixer.unmix(_, unmixed) {
     any Grab.read(_) returned grab { identical(unmixed, grab) }
-  }
-
-  claim every Unmixer.unmix(_, _) returned outcome {
-    (result.status is :unmixed) == (outcome is :unmixed(_))
-      and (result.status is :refused) == (outcome is :refused(_))
   }
 
   grab = Grab.read(line) catch e {

@@ -28,7 +28,25 @@ fn cells_of(line: [u8]) -> List<List<u8>> {
   row.cells
 }
 
+spec fn is_edge(headings: [List<u8>], column: Int) -> Bool {
+  0 < column < headings.size and number_in(headings[column]) is not none
+}
+
+spec fn holds(cells: [List<u8>], column: Int, number: F64) -> Bool {
+  0 <= column < cells.size and number_in(cells[column]) is some(found) and identical(found, number)
+}
+
 pub fn Header.read(line: [u8]) -> Header {
+  claim if succeeds {
+    headings = rows.split(line).cells
+    columns = range_list(0, headings.size)
+    result.width == headings.size
+      and result.edge_columns == columns.filter(column => is_edge(headings, column))
+      and result.copied_columns == columns.filter(column => not is_edge(headings, column))
+      and result.edges.size == result.edge_columns.size
+      and every at, column in result.edge_columns { holds(headings, column, result.edges[at]) }
+  }
+
   headings = cells_of(line)
   var edges = List<F64>(), edge_columns = List<Size>(), copied_columns = List<Size>()
   for column, heading in headings {
@@ -48,6 +66,15 @@ pub fn Header.read(line: [u8]) -> Header {
 }
 
 pub fn Header.grab_in(self, line: [u8]) -> Grab {
+  // Nothing is made up or moved: each amount is the number under its own edge.
+  claim if succeeds {
+    cells = rows.split(line).cells
+    cells.size == @width
+      and identical(result.edges, @edges)
+      and @edge_columns.size - 1 <= result.amounts.size <= @edge_columns.size
+      and every at, amount in result.amounts { holds(cells, @edge_columns[at], amount) }
+  }
+
   cells = cells_of(line)
   if cells.size != @width {
     found = cells.size.with_noun("cell", "cells")
@@ -71,6 +98,14 @@ pub fn Header.grab_in(self, line: [u8]) -> Grab {
 
 // This takes any line, even one that has no grab. The cells that it lacks are empty.
 pub fn Header.copied_cells(self, line: [u8]) -> List<Text> {
+  claim result.size == @copied_columns.size
+  claim every at, column in @copied_columns {
+    match rows.split(line).cells.get(column) {
+      some(cell) => if is_utf8(cell) { result[at].bytes == cell }
+      none => result[at] == ""
+    }
+  }
+
   cells = rows.split(line).cells
   @copied_columns.map(column => if column < cells.size { cells[column].utf8_lossy() } else { "" })
 }

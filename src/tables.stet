@@ -3,9 +3,36 @@
 import json { Json }
 import ./answers { Answer }
 import ./headers { Header }
+import ./solver { EndMembers }
 import ./unmixer { Unmixer }
 
 pub fn answer(unmixer: Unmixer, header: Header, line_number: Int, line: [u8]) -> Answer {
+  claim result.is_well_formed() and result.reports_outcome(unmixer.names)
+  claim result.line == line_number
+
+  // A row that can't be read is refused. Any other has the status that its own grab earned.
+  claim Header.grab_in.calls.size == 1
+  claim before Header.grab_in(by, read) { identical(by, header) and read == line }
+  claim every Header.grab_in(_, _) failed e {
+    result.status is :refused and result.reason == e.reason
+  }
+
+  claim Header.grab_in failed _ or Unmixer.unmix called
+  claim before Unmixer.unmix(_, unmixed) {
+    any Header.grab_in(_, _) returned grab { identical(unmixed, grab) }
+  }
+
+  // The solver only sees the amounts that were read from this row, and only if its bins match.
+  claim every Header.grab_in(_, _) returned grab {
+    if not grab.has_bins(unmixer.edges) { result.status is :refused }
+  }
+
+  claim before EndMembers.fit(_, amounts) {
+    any Header.grab_in(_, _) returned grab {
+      grab.has_bins(unmixer.edges) and identical(amounts, grab.amounts)
+    }
+  }
+
   // The row's name is among its copied cells, so a refusal doesn't need it.
   grab = header.grab_in(line) catch e {
     return Answer { line: line_number, grab: none, status: :refused, reason: e.reason }
@@ -16,6 +43,9 @@ pub fn answer(unmixer: Unmixer, header: Header, line_number: Int, line: [u8]) ->
 
 // The answers' header, for end members with these names.
 pub fn headings(copied: [Text], names: [Text]) -> List<Text> {
+  claim result.size == copied.size + names.size + 5
+  claim result[1..1 + copied.size] == copied
+
   var cells: List<Text> = ["line"]
   cells.extend(copied)
   cells.push("status")
@@ -30,6 +60,9 @@ fn cell_of<T: Json>(value: T?) -> Text {
 
 // The row that goes under `headings`.
 pub fn answer_cells(given: Answer, copied: [Text], names: [Text]) -> List<Text> {
+  claim result.size == copied.size + names.size + 5
+  claim result[1..1 + copied.size] == copied
+
   var cells: List<Text> = ["{given.line}"]
   cells.extend(copied)
   cells.push(given.status.name)
