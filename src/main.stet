@@ -98,11 +98,96 @@ fn starts_with_mark(edit input: io.Reader) -> Bool {
   true
 }
 
+spec fn is_blank_row(line: [u8]) -> Bool {
+  every byte in line { byte is ',' | ' ' | '\t' | '\n' | '\r' | 0x0c }
+}
+
+// The number of a table's lines so far that need an answer, counting its header.
+spec fn rows_to_answer() -> Int {
+  io.Reader.read_line.calls.count(
+    call => call.result is some(some(line)) and not is_blank_row(line)
+  )
+}
+
+// The first of those was read as the header, the rest were answered, and each had one line written.
+spec fn is_table_caught_up() -> Bool {
+  Header.read.calls.size == min(rows_to_answer(), 1)
+    and Header.read.calls.size + tables.answer.calls.size == rows_to_answer()
+    and io.write_stdout.calls.size == rows_to_answer()
+    and Header.read never failed
+    and io.write_stdout never failed
+}
+
 // Like `serve`, for a table. Its first line that isn't blank is answered with the answers' header.
 fn serve_table(unmixer: Unmixer) -> Bool {
+  // A row is answered before the next is read, so the answers are in order.
+  claim before io.Reader.read_line(_, _) { is_table_caught_up() }
+  claim if succeeds {
+    is_table_caught_up() and last io.Reader.read_line returned none
+  }
+
+  claim fails
+    == (starts_with_mark failed _
+      or io.Reader.read_line failed _
+      or Header.read failed _
+      or io.write_stdout failed _)
+
+  // Nothing is printed for a bad header.
+  claim (fails :bad_header(_)) == (Header.read failed _)
+  claim before io.write_stdout(_) { last Header.read returned _ }
+
+  // What's answered is the row that was just read, under its own number and by the table's header.
+  claim before Header.read(line) {
+    (last io.Reader.read_line returned some(read) and line == read) and rows_to_answer() == 1
+  }
+
+  claim before tables.answer(_, header, number, line) {
+    (last io.Reader.read_line returned some(read) and line == read)
+      and (last Header.read returned first and identical(header, first))
+      and not is_blank_row(line)
+      and number == io.Reader.read_line.calls.size
+  }
+
+  // What's written for it is that answer, with that row's copied cells.
+  claim before io.write_stdout(written) {
+    if rows_to_answer() > 1 {
+      last io.Reader.read_line returned some(line)
+        and last Header.read returned header
+        and last tables.answer returned given
+        and given.line == io.Reader.read_line.calls.size
+        and written
+          == rows.join(tables.answer_cells(given, header.copied_cells(line), unmixer.names))
+            + ['\n']
+    }
+  }
+
+  // Every row is as wide as the answers' header.
+  claim before rows.join(cells) {
+    last Header.read returned header
+      and cells.size == header.copied_columns.size + unmixer.names.size + 5
+  }
+
+  // The result speaks for every row.
+  claim if succeeds {
+    result == every tables.answer(_, _, _, _) returned given { given.status is :unmixed }
+  }
+
+  claim never uses Stdout except [io.write_stdout]
+  claim never uses Stdin except [io.stdin, io.Reader.fill, io.Reader.read_line]
+
   var input = io.stdin(), line_number = 0, all_unmixed = true, known_header: Header? = none
   has_mark = starts_with_mark(edit input) catch e { fail StreamError.read_failed(e) }
   loop {
+    invariant is_table_caught_up() and io.Reader.read_line never failed
+    invariant line_number == io.Reader.read_line.calls.size
+    invariant (known_header is none) == (rows_to_answer() == 0)
+    invariant if known_header is some(header) {
+      last Header.read returned first and identical(header, first)
+    }
+
+    invariant all_unmixed
+      == every tables.answer(_, _, _, _) returned given { given.status is :unmixed }
+
     next = input.read_line() catch e { fail StreamError.read_failed(e) }
     line = next else return all_unmixed
     line_number += 1
