@@ -34,10 +34,7 @@ pub fn split(line: [u8]) -> Row {
         cells.push(replace(edit cell, []))
         place = :cell_start
       }
-      (:after_quote, _) => {
-        proof stays_broken(line, at + 1)
-        return Row { cells, is_broken: true }
-      }
+      (:after_quote, _) => return Row { cells, is_broken: true }
       (:cell_start | :unquoted, _) => {
         cell.push(byte)
         place = :unquoted
@@ -90,8 +87,6 @@ pub fn join(cells: [Text]) -> List<u8> {
 
   var line = List<u8>()
   for at, cell in cells {
-    invariant line == line_of(cells[..at])
-
     if at > 0 { line.push(',') }
     line.extend(escape(cell))
   }

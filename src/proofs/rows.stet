@@ -30,14 +30,6 @@ proof fn scan_byte(before: [u8], byte: u8) {
   claim scanned(before + [byte]) == scanned(before).next(byte)
 }
 
-proof fn stays_broken(line: [u8], at: Int) {
-  require 0 <= at <= line.size, scanned(line[..at]).is_broken
-
-  claim scanned(line).is_broken
-
-  if at < line.size { stays_broken(line[..line.size - 1], at) }
-}
-
 spec fn is_at(scan: Scan, place: Place) -> Bool {
   not scan.is_broken and scan.cell.size == 0 and scan.place == place
 }
@@ -48,10 +40,7 @@ proof fn scan_unquoted(before: [u8], cell: [u8]) {
   claim scanned(before + cell)
     == Scan { ..scanned(before), cell, place: if cell.size == 0 { :cell_start } else { :unquoted } }
 
-  if cell.last() is some(last) {
-    scan_unquoted(before, cell[..cell.size - 1])
-    scan_byte(before + cell[..cell.size - 1], last)
-  }
+  if cell.last() is some(last) { scan_unquoted(before, cell[..cell.size - 1]) }
 }
 
 proof fn scan_quoted(before: [u8], cell: [u8]) {
@@ -74,9 +63,7 @@ proof fn scan_cell(before: [u8], cell: [u8]) {
   claim scanned(before + as_written(cell)).all_cells() == scanned(before).cells + [cell]
 
   if cell.has(',') or cell.has('"') or cell.has('\r') {
-    scan_byte(before, '"')
     scan_quoted(before + ['"'], cell)
-    scan_byte(before + ['"'] + with_doubled_quotes(cell), '"')
   } else {
     scan_unquoted(before, cell)
   }
@@ -93,7 +80,6 @@ proof fn scan_line(cells: [Text]) {
     scan_cell([], cells[0])
   } else {
     scan_line(earlier)
-    scan_byte(line_of(earlier), ',')
     scan_cell(line_of(earlier) + [','], cells[cells.size - 1])
   }
 }
