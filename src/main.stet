@@ -148,7 +148,19 @@ fn serve_table(unmixer: Unmixer) -> Bool {
       and number == io.Reader.read_line.calls.size
   }
 
-  // What's written for it is that answer, with that row's copied cells.
+  // What's written for the header is the answers' header, after any byte order mark.
+  claim before io.write_stdout(written) {
+    if rows_to_answer() == 1 {
+      last io.Reader.read_line returned some(line)
+        and last Header.read returned header
+        and written
+          == (if starts_with_mark returned true { byte_order_mark.bytes } else { [] })
+            + rows.join(tables.headings(header.copied_cells(line), unmixer.names))
+            + ['\n']
+    }
+  }
+
+  // What's written for a row is its answer, with its own copied cells.
   claim before io.write_stdout(written) {
     if rows_to_answer() > 1 {
       last io.Reader.read_line returned some(line)
