@@ -1,15 +1,15 @@
 # Notes
 ## Open questions
-- **Should a table whose lines end in a lone CR be refused?** Some old Mac spreadsheets save those.
-  Only LF and CRLF end a line, so the whole table is read as its header. No grab is answered, and
-  the exit code can still be 0.
-- **Should a copied cell that a spreadsheet would run as a formula be marked?** Copied cells have to
-  read back unchanged, so one that begins with `=` is written as it came.
+- **Is it right that percentages always sum to 100, even if one is then not the nearest?** The
+  request for `--percent` only says that each is rounded. But three equal parts would then be 33, 33
+  and 33, and SPEC.md has proportions "summing exactly to one". So they're 34, 33 and 33. Whenever
+  rounding each to the nearest does sum to 100, that's what's given.
 
 ## Rules that must always hold
 1. A grab's proportions are whole parts per million, are never negative, and sum to exactly one
-   million.
-2. They're the solver's answer, rounded by largest remainder.
+   million. As percentages, they're never negative, and sum to exactly 100.
+2. They're the solver's answer, rounded by largest remainder. Percentages are those parts per
+   million, rounded by largest remainder again.
 3. The solver's answer is the nonnegative mix of end members that's closest to the grab.
 4. A grab whose bins aren't the end-member file's is refused by name, and never resampled.
 5. A residual is never below zero.
@@ -23,6 +23,8 @@
 11. Each row of a table that isn't blank gets exactly one answer row, in order, as wide as the
     answers' header. A bad row never affects another.
 12. Copied cells read back unchanged, apart from bad bytes.
+13. A valid `--percent` changes no grab's status, reason, residual or `unexplained`, nor the exit
+    code.
 
 ## Other rules
 - The fit isn't held to a sum of one. Its weights are scaled to proportions afterward, and the
@@ -36,6 +38,8 @@
   counts as unmixed in the exit code.
 - `unexplained` is a JSON answer's last field. An exact half of a part per million may round either
   way.
+- The D of `--percent` is just `0`, `1` or `2`, so `01`, `+1` and `1.0` are refused. A bad one is
+  reported before the end-member file is read.
 - Answers have no field for what the fit has and the grab lacks.
 - A line of JSON that can't be read is refused by its line number, and by its name if that could be
   read. NaN, Infinity, a comment, a last comma or text that isn't UTF-8 gets a line refused, in any
@@ -46,7 +50,10 @@
 - A grab that repeats `grab`, `edges` or `amounts` is refused, by its last name.
 - Blank lines get no answer, but count in line numbers. A grab's other JSON fields are ignored, and
   grabs may share a name.
-- A table's lines end in LF or CRLF, or at the input's end. Any other CR is part of its cell.
+- A table's lines end in LF or CRLF, or at the input's end. In a row, any other CR is part of its
+  cell.
+- A header is bad if it has a CR outside a quoted cell, unless only CRs follow it on that line. Those
+  are part of its last cell, so they break one that's quoted.
 - A cell that begins with a quote has to end with one, and double any inside, or it's broken. In
   other cells a quote is plain text, even after a space.
 - A table's line is blank if it has only commas and ASCII white space: spaces, tabs, CRs and form
@@ -56,12 +63,15 @@
 - A table's numbers are written as in the end-member file, and may be quoted. Only spaces are
   ignored around them, and not tabs. One that's too large for a float isn't a number.
 - Anything but spaces under the last edge, even 0, counts as one more amount.
-- A header that isn't UTF-8, has a broken cell or has fewer than two edges prints nothing, and exits
-  with 2. The end-member file's faults come first. Wrong edges only get each row refused.
+- A header that has such a CR, isn't UTF-8, has a broken cell or has fewer than two edges prints
+  nothing, and exits with 2. The first of those is reported, and the end-member file's faults come
+  before them. Wrong edges only get each row refused.
 - A row is refused for the first of these: it isn't UTF-8, a cell has a broken quote, it isn't as
   wide as the header, its name is blank, an amount isn't a number, or what JSON would refuse it for.
 - A refused or failed row has its copied cells by position, with U+FFFD for bad bytes. A broken
   cell, those after it and those that the row lacks are empty.
+- A copied cell that a spreadsheet would run as a formula, such as one that begins with `=`, isn't
+  marked.
 - An answer's cell is quoted just when it holds a comma, a quote or a CR, and its line ends in LF. A
   byte order mark that begins a table is in no cell, and is written before the answers' header.
 - An end member's name is UTF-8, has no `#`, isn't `edges`, and is unique in its file.
