@@ -3,9 +3,13 @@
 import json
 import os
 import random
+import re
 import subprocess
 
 from model import dot, either_side_of_limit, too_alike
+
+# A development build logs this, with its callers, if reading a large file takes over 100 ms.
+SLOW_CALL_NOTE = re.compile(r"A task has held its core .*\n((  .*|in a task whose parent is at)\n)+")
 
 rng = random.Random(1)
 
@@ -20,12 +24,13 @@ def check(curves, at_fault):
     grab = json.dumps({"grab": "G", "edges": edges, "amounts": curves[0]})
     ended = subprocess.run([os.environ["PROGRAM"], "members.txt"], input=grab, text=True, capture_output=True)
 
+    logged = SLOW_CALL_NOTE.sub("", ended.stderr)
     context = (curves, at_fault, ended)
     if at_fault:
         messages = [f"unmix: members.txt: em{i} can't be told apart from the others\n" for i in at_fault]
-        assert (ended.returncode, ended.stdout) == (2, "") and ended.stderr in messages, context
+        assert (ended.returncode, ended.stdout) == (2, "") and logged in messages, context
     else:
-        assert (ended.returncode, ended.stderr) == (0, ""), context
+        assert (ended.returncode, logged) == (0, ""), context
         assert json.loads(ended.stdout)["ppm"]["em0"] == 1_000_000, context
 
 
