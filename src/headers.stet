@@ -36,6 +36,12 @@ spec fn holds(cells: [List<u8>], column: Int, number: F64) -> Bool {
   0 <= column < cells.size and number_in(cells[column]) is some(found) and identical(found, number)
 }
 
+// A table whose lines end in a lone CR arrives as one line, which would pass for a header.
+fn has_lone_cr(line: [u8]) -> Bool {
+  last = line.find_last_where(byte => byte != '\r') else return false
+  rows.split(line[..last]).has_unquoted_cr
+}
+
 pub fn Header.read(line: [u8]) -> Header {
   claim if succeeds {
     headings = rows.split(line).cells
@@ -45,6 +51,10 @@ pub fn Header.read(line: [u8]) -> Header {
       and result.copied_columns == columns.filter(column => not is_edge(headings, column))
       and result.edges.size == result.edge_columns.size
       and every at, column in result.edge_columns { holds(headings, column, result.edges[at]) }
+  }
+
+  if has_lone_cr(line) {
+    fail BadLine { reason: "it has a lone carriage return, and lines have to end in LF or CRLF" }
   }
 
   headings = cells_of(line)

@@ -16,10 +16,39 @@ test "a header has to be UTF-8, with no broken cell and at least two edges" {
   (line, reason) = each(
     (`?,"a`, "it isn't UTF-8"),
     (`grab,1,2,"a`, "cell 4 has a broken quote"),
+    ("grab,1,2,\"a\"\r", "cell 4 has a broken quote"),
     ("1,2", "it has 1 edge, and needs at least 2"),
     ("grab;1;2", "it has 0 edges, and needs at least 2"),
   )
   expect Header.read(with_bad_bytes(line)) fails BadLine { reason: reason }
+}
+
+test "a header can't have a carriage return outside quotes, with anything else after it" {
+  line = each(
+    "grab,1,2,boat\rG1,1,,Tern\r",
+    "\rgrab,1,2",
+    "grab,1,2\rG1,1,",
+    "grab,1,2,\r,",
+    "grab,1,2,boat\r\r \r",
+    "grab,1,2,5\" core\rG1,1,,6\"",
+    "grab,1,2,\"a\rb\",c\rd",
+    "grab,1,2,\"boat\"\r\"G1\",1,,\"Tern\"",
+    "grab,1,2,boat\rG1,1,,?",
+  )
+  expect Header.read(with_bad_bytes(line)) fails BadLine {
+    reason: "it has a lone carriage return, and lines have to end in LF or CRLF",
+  }
+}
+
+test "a carriage return in quotes, or at the header's end, is part of its cell" {
+  (cell, heading) = each(
+    ("\"a\rb\"", "a\rb"),
+    ("\"a\"\"\r,b\"", "a\"\r,b"),
+    ("boat\r", "boat\r"),
+    ("\r\r\r", "\r\r\r"),
+  )
+  line = "grab,1,2,{cell}"
+  expect Header.read(line).copied_cells(line) == ["grab", heading]
 }
 
 test "a bin's amount is under its first edge" {

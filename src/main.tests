@@ -326,6 +326,25 @@ test "nothing is printed for a bad header, and the end-member file's faults come
   })
 }
 
+test "a table whose lines end in a lone carriage return is refused" with scenarios {
+  input = "grab,2,16,63,500,2000,boat\rG1,1,1,2,0,,Tern\rG2,1,1,4,0,,Skua\r"
+  stderr = "unmix: can't use the table's header: "
+    + "it has a lone carriage return, and lines have to end in LF or CRLF\n"
+  with_tool(() => {
+    expect run_command("--table testdata/two.txt", input: input)
+      == CommandResult { exit_code: 2, stderr }
+  })
+}
+
+test "a carriage return at the header's end, or anywhere in a row, is copied" with scenarios {
+  input = "grab,2,16,63,500,2000,boat\r\r\nG1,1,1,2,0,,Te\rrn\r\n"
+  stdout = lines([
+    "line,grab,\"boat\r\",status,mud_ppm,sand_ppm,residual,unexplained,reason",
+    "2,G1,\"Te\rrn\",unmixed,500000,500000,0,0,",
+  ])
+  expect_table("two", input, 0, stdout)
+}
+
 test "a table with no rows gets just a header" with scenarios {
   stdout = "line,grab,status,mud_ppm,sand_ppm,residual,unexplained,reason\n"
   expect_table("two", "\ngrab,2,16,63,500,2000\n,,,,,\n", 0, stdout)

@@ -5,8 +5,8 @@
 
 part proofs/rows
 
-// If a cell is broken, `cells` has only those before it.
-pub data Row { cells: List<List<u8>>, is_broken: Bool }
+// If a cell is broken, `cells` has only those before it, and the rest of the line isn't read.
+pub data Row { cells: List<List<u8>>, is_broken: Bool, has_unquoted_cr: Bool }
 
 // A spreadsheet saves an empty row as its commas.
 pub fn is_blank(line: [u8]) -> Bool { line.all(byte => byte == ',' or byte.is_space()) }
@@ -20,9 +20,11 @@ pub fn split(line: [u8]) -> Row {
   }
 
   var cells = List<List<u8>>(), cell = List<u8>(), place = Place.cell_start
+  var has_unquoted_cr = false
   for at, byte in line {
     invariant scanned(line[..at]) == Scan { cells, cell, place }
 
+    if byte == '\r' and place is not :quoted { has_unquoted_cr = true }
     match (place, byte) {
       (:cell_start, '"') => place = :quoted
       (:quoted, '"') => place = :after_quote
@@ -34,7 +36,7 @@ pub fn split(line: [u8]) -> Row {
         cells.push(replace(edit cell, []))
         place = :cell_start
       }
-      (:after_quote, _) => return Row { cells, is_broken: true }
+      (:after_quote, _) => return Row { cells, is_broken: true, has_unquoted_cr }
       (:cell_start | :unquoted, _) => {
         cell.push(byte)
         place = :unquoted
@@ -42,9 +44,9 @@ pub fn split(line: [u8]) -> Row {
     }
   }
 
-  if place is :quoted { return Row { cells, is_broken: true } }
+  if place is :quoted { return Row { cells, is_broken: true, has_unquoted_cr } }
   cells.push(cell)
-  Row { cells, is_broken: false }
+  Row { cells, is_broken: false, has_unquoted_cr }
 }
 
 pub spec fn in_quotes(cell: [u8]) -> [u8] { ['"'] + with_doubled_quotes(cell) + ['"'] }

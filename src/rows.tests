@@ -1,5 +1,5 @@
-fn row_of(cells: [Text], is_broken: Bool = false) -> Row {
-  Row { cells: cells.map(cell => copy cell.bytes), is_broken }
+fn row_of(cells: [Text], is_broken: Bool = false, has_unquoted_cr: Bool = false) -> Row {
+  Row { cells: cells.map(cell => copy cell.bytes), is_broken, has_unquoted_cr }
 }
 
 test "a line of only commas and white space is blank" {
@@ -8,7 +8,7 @@ test "a line of only commas and white space is blank" {
 }
 
 test "commas split cells, which keep their spaces" {
-  expect split("a, b ,,c\r,") == row_of(["a", " b ", "", "c\r", ""])
+  expect split("a, b ,,c\r,") == row_of(["a", " b ", "", "c\r", ""], has_unquoted_cr: true)
   expect split("") == row_of([""])
 }
 
@@ -21,8 +21,9 @@ test "a quote is plain text in a cell that doesn't begin with one" {
 }
 
 test "a broken cell ends the row" {
-  broken = each(`"`, `"""`, `"no end,c`, `"b" ,c`, `"b"c",d`, `"b"",c`, `"b,"c"`, "\"b\"\r")
+  broken = each(`"`, `"""`, `"no end,c`, `"b" ,c`, `"b"c",d`, `"b"",c`, `"b,"c"`)
   expect split("a," + broken) == row_of(["a"], is_broken: true)
+  expect split("a,\"b\"\r") == row_of(["a"], is_broken: true, has_unquoted_cr: true)
 }
 
 test "a cell is quoted just when it holds a comma, a quote or a carriage return" {

@@ -36,6 +36,11 @@ def read(line):
     return cells, fault or f"cell {len(cells) + 1} has a broken quote"
 
 
+def has_lone_cr(line):
+    without_quoted_cells = re.sub(rb'(^|,)"([^"]|"")*"', rb'\1""', line)
+    return b"\r" in without_quoted_cells.rstrip(b"\r")
+
+
 def is_number(cell):
     return NUMBER.fullmatch(cell) and math.isfinite(float(cell))
 
@@ -69,9 +74,10 @@ def model(table):
     lines = [(number, line) for number, line in numbered if line.strip(b", \t\r\f")]
     if not lines:
         return 0, b""
-    headings, fault = read(lines.pop(0)[1])
+    _, header = lines.pop(0)
+    headings, fault = read(header)
     edge_columns = [column for column in range(1, len(headings)) if is_number(headings[column])]
-    if fault or len(edge_columns) < 2:
+    if fault or has_lone_cr(header) or len(edge_columns) < 2:
         return 2, b""
 
     def copied(cells):
@@ -118,12 +124,13 @@ def random_table():
     lines.append(b",".join(spelled(heading) for heading, _ in columns))
     for _ in range(40):
         lines.append(junk() if rng.random() < 0.1 else b",".join(spelled(cell()) for _, cell in columns))
-    ended = b"".join(line + rng.choice([b"\n", b"\r\n"]) for line in lines)
+    endings = [b"\n", b"\r\n"] if rng.random() < 0.9 else [b"\r", b"\r", b"\r\r\n"]
+    ended = b"".join(line + rng.choice(endings) for line in lines)
     return rng.choice([b"", MARK]) + rng.choice([ended, ended[:-1]])
 
 
 seen = b""
-for _ in range(150):
+for _ in range(170):
     table = random_table()
     result = run(table, "--table")
     assert (result.returncode, result.stdout) == model(table), (table, result)
@@ -131,5 +138,5 @@ for _ in range(150):
     seen += result.stdout + result.stderr
 
 for words in ["unmixed", "UTF-8", "broken", "1 cell,", "cells,", "blank", "a number", "negative", "zero", "its sizes",
-              "4 amounts", "edges, and the file", "table's header"]:
+              "4 amounts", "edges, and the file", "table's header", "lone carriage return"]:
     assert words.encode() in seen, f"no table had an answer with {words!r}"
