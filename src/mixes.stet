@@ -2,7 +2,7 @@
 
 part proofs/mixes
 
-import ./ppm
+import ./rounding
 import ./solver { Fit }
 
 // There's a share for each end member. Those and `unexplained` are in parts per million.
@@ -67,7 +67,7 @@ pub fn Mix.of(fit: Fit) -> Mix {
   require fit.residual >= 0.0, fit.proportions.all(part => 0.0 <= part <= 1.0)
   require (fit.proportions.sum() - 1.0).abs() <= 1e-9, 0.0 <= fit.unexplained <= 1.0
 
-  claim ppm.is_largest_remainder(result.shares, weights_of(fit.proportions))
+  claim rounding.is_largest_remainder(result.shares, weights_of(fit.proportions), 1_000_000)
   claim result.residual == fit.residual
   claim is_nearest_ppm(result.unexplained, fit.unexplained)
 
@@ -75,7 +75,7 @@ pub fn Mix.of(fit: Fit) -> Mix {
   claim if fit.proportions.size <= 100_000 { is_close(result.shares, fit.proportions) }
 
   weights = weights_of(fit.proportions)
-  shares = ppm.apportion(weights)
+  shares = rounding.apportion(weights, 1_000_000)
   proof shares_are_close(shares, weights, fit.proportions)
   Mix { shares, residual: fit.residual, unexplained: nearest_ppm(fit.unexplained) }
 }

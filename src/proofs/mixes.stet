@@ -68,7 +68,8 @@ proof fn share_is_close(share: Int, weight: Int, total: Int, part: F64) {
 
 proof fn shares_are_close(shares: [Int], weights: [Int], parts: [F64]) {
   require weights.size == parts.size, every i, part in parts { stands_for(weights[i], part) }
-  require (parts.sum() - 1.0).abs() <= 1e-9, ppm.is_largest_remainder(shares, weights)
+  require (parts.sum() - 1.0).abs() <= 1e-9,
+    rounding.is_largest_remainder(shares, weights, 1_000_000)
   require shares.sum() == 1_000_000, every share in shares { share >= 0 }
 
   claim if parts.size <= 100_000 { is_close(shares, parts) }
