@@ -39,7 +39,7 @@
 - `unexplained` is a JSON answer's last field. An exact half of a part per million may round either
   way.
 - The D of `--percent` is just `0`, `1` or `2`, so `01`, `+1` and `1.0` are refused. A bad one is
-  reported before the end-member file is read.
+  reported before the end-member file is read. If `--percent` is repeated, only the last is read.
 - Answers have no field for what the fit has and the grab lacks.
 - A line of JSON that can't be read is refused by its line number, and by its name if that could be
   read. NaN, Infinity, a comment, a last comma or text that isn't UTF-8 gets a line refused, in any

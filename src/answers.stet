@@ -2,6 +2,7 @@
 
 import json { Json }
 import ./grabs { Grab }
+import ./percents { Decimals, Hundredths, Tenths, Whole }
 import ./solver { EndMembers }
 import ./unmixer { Names, Outcome, Unmixer }
 
@@ -19,6 +20,41 @@ pub data Answer {
 }
 
 pub Answer is Json
+
+// What's written for an Answer under --percent.
+pub data PercentAnswer<Percent> {
+  line: Int,
+  grab: Text?,
+  status: Status,
+  percent: Map<Text, Percent>?,
+  residual: F64?,
+  unexplained: Int?,
+  reason: Text?,
+}
+
+pub PercentAnswer<Percent: Json> is Json
+
+pub fn Answer.in_percent<Percent: Decimal>(self) -> PercentAnswer<Percent> {
+  PercentAnswer {
+    line: @line,
+    grab: @grab,
+    status: @status,
+    percent: @ppm.map(ppm => percents.from_ppm<Percent>(ppm)),
+    residual: @residual,
+    unexplained: @unexplained,
+    reason: @reason,
+  }
+}
+
+// With no decimals given, the proportions stay in parts per million.
+pub fn Answer.to_json(self, decimals: Decimals?) -> Text {
+  match decimals {
+    none => json.encode(self)
+    some(:zero) => json.encode(@in_percent<Whole>())
+    some(:one) => json.encode(@in_percent<Tenths>())
+    some(:two) => json.encode(@in_percent<Hundredths>())
+  }
+}
 
 fn Answer.of(line: Int, grab: Str, outcome: Outcome, names: Names) -> Answer {
   claim result.line == line and result.grab == grab

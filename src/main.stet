@@ -1,4 +1,4 @@
-// unmix [--table] END_MEMBERS
+// unmix [--table] [--percent D] END_MEMBERS
 //
 // Reads a grab from each line of standard input, and answers it at once on standard output.
 import cli
@@ -7,6 +7,7 @@ import json
 import system
 import ./answers
 import ./headers { Header }
+import ./percents { Decimals, Hundredths, Tenths, Whole }
 import ./rows
 import ./tables
 import ./unmixer { Unmixer }
@@ -14,10 +15,13 @@ import ./unmixer { Unmixer }
 // Unmixes the grabs on standard input, one JSON object to a line, into the file's end members.
 data Options {
   file: cli.File,
-  is_table: Bool,  // read a CSV table in place of JSON, and answer with one
+  is_table: Bool,       // read a CSV table in place of JSON, and answer with one
+  decimals: Decimals?,  // give the proportions as percentages, with this many decimals
 }
 
-Options is cli.Cli { file as "END_MEMBERS", is_table as "--table" }
+Options is cli.Cli {
+  file as "END_MEMBERS", is_table as "--table", decimals as "--percent D"
+}
 
 type StreamError = read_failed(io.Error) | write_failed(io.Error) | bad_header(Text)
 
@@ -38,7 +42,7 @@ spec fn is_caught_up() -> Bool {
 }
 
 // Runs until the input ends, and returns whether every grab was unmixed.
-fn serve(unmixer: Unmixer) -> Bool {
+fn serve(unmixer: Unmixer, decimals: Decimals?) -> Bool {
   // A line is answered before the next is read, so the answers are in order.
   claim before io.Reader.read_line(_, _) { is_caught_up() }
   claim if succeeds { is_caught_up() and last io.Reader.read_line returned none }
@@ -57,7 +61,12 @@ fn serve(unmixer: Unmixer) -> Bool {
     io.write_stdout.calls.size + 1 == answers.answer.calls.size
       and last answers.answer returned given
       and written.last() == '\n'
-      and json.spells(written[..written.size - 1], given)
+      and match decimals {
+        none => json.spells(written[..written.size - 1], given)
+        some(:zero) => json.spells(written[..written.size - 1], given.in_percent<Whole>())
+        some(:one) => json.spells(written[..written.size - 1], given.in_percent<Tenths>())
+        some(:two) => json.spells(written[..written.size - 1], given.in_percent<Hundredths>())
+      }
   }
 
   // The result speaks for every line.
@@ -82,7 +91,7 @@ fn serve(unmixer: Unmixer) -> Bool {
 
     answer = answers.answer(unmixer, line_number, line)
     if answer.status is not :unmixed { all_unmixed = false }
-    io.write_stdout("{json.encode(answer)}\n") catch e { fail StreamError.write_failed(e) }
+    io.write_stdout("{answer.to_json(decimals)}\n") catch e { fail StreamError.write_failed(e) }
   }
 }
 
@@ -119,7 +128,7 @@ spec fn is_table_caught_up() -> Bool {
 }
 
 // Like `serve`, for a table. Its first line that isn't blank is answered with the answers' header.
-fn serve_table(unmixer: Unmixer) -> Bool {
+fn serve_table(unmixer: Unmixer, decimals: Decimals?) -> Bool {
   // A row is answered before the next is read, so the answers are in order.
   claim before io.Reader.read_line(_, _) { is_table_caught_up() }
   claim if succeeds {
@@ -155,7 +164,7 @@ fn serve_table(unmixer: Unmixer) -> Bool {
         and last Header.read returned header
         and written
           == (if starts_with_mark returned true { byte_order_mark.bytes } else { [] })
-            + rows.join(tables.headings(header.copied_cells(line), unmixer.names))
+            + rows.join(tables.headings(header.copied_cells(line), unmixer.names, decimals))
             + ['\n']
     }
   }
@@ -168,8 +177,9 @@ fn serve_table(unmixer: Unmixer) -> Bool {
         and last tables.answer returned given
         and given.line == io.Reader.read_line.calls.size
         and written
-          == rows.join(tables.answer_cells(given, header.copied_cells(line), unmixer.names))
-            + ['\n']
+          == rows.join(
+            tables.answer_cells(given, header.copied_cells(line), unmixer.names, decimals)
+          ) + ['\n']
     }
   }
 
@@ -208,11 +218,11 @@ fn serve_table(unmixer: Unmixer) -> Bool {
     written = if known_header is some(header) {
       answer = tables.answer(unmixer, header, line_number, line)
       if answer.status is not :unmixed { all_unmixed = false }
-      rows.join(tables.answer_cells(answer, header.copied_cells(line), unmixer.names))
+      rows.join(tables.answer_cells(answer, header.copied_cells(line), unmixer.names, decimals))
     } else {
       header = Header.read(line) catch e { fail StreamError.bad_header(e.reason) }
       known_header = header
-      headings = rows.join(tables.headings(header.copied_cells(line), unmixer.names))
+      headings = rows.join(tables.headings(header.copied_cells(line), unmixer.names, decimals))
       if has_mark { concat([byte_order_mark, headings]) } else { headings }
     }
 
@@ -220,26 +230,37 @@ fn serve_table(unmixer: Unmixer) -> Bool {
   }
 }
 
+// In `unmix --percent FILE`, cli takes the file as D, and would only say that the file is missing.
+fn explained(take mistake: cli.Error) -> cli.Error {
+  if mistake.reason is :too_few and Env.args().any(arg => arg.starts_with("--percent")) {
+    return cli.invalid("unmix", "expected both a D of 0, 1 or 2 after --percent, and END_MEMBERS")
+  }
+
+  mistake
+}
+
 fn main() -> u8 {
   claim cli.read<Options> failed _ or Unmixer.open failed _ or serve called or serve_table called
-  claim before serve(_) {
-    any cli.read<Options>(_) returned options { not options.is_table }
+  claim before serve(_, decimals) {
+    any cli.read<Options>(_) returned options {
+      not options.is_table and decimals == options.decimals
+    }
   }
 
-  claim before serve_table(_) {
-    any cli.read<Options>(_) returned options { options.is_table }
+  claim before serve_table(_, decimals) {
+    any cli.read<Options>(_) returned options { options.is_table and decimals == options.decimals }
   }
 
-  claim every serve(_) returned all_unmixed {
+  claim every serve(_, _) returned all_unmixed {
     result == if all_unmixed { 0 } else { 1 }
   }
 
-  claim every serve_table(_) returned all_unmixed {
+  claim every serve_table(_, _) returned all_unmixed {
     result == if all_unmixed { 0 } else { 1 }
   }
 
   claim if serve failed _ { result == 3 }
-  claim every serve_table(_) failed e {
+  claim every serve_table(_, _) failed e {
     result == if e is :bad_header(_) { 2 } else { 3 }
   }
 
@@ -253,15 +274,15 @@ fn main() -> u8 {
   claim never uses Stdin except [serve, serve_table]
   claim never uses Stdout except [serve, serve_table, cli.read, cli.report]
 
-  options = cli.read<Options>("unmix") catch e { return cli.report(e) }
+  options = cli.read<Options>("unmix") catch e { return cli.report(explained(e)) }
   unmixer = Unmixer.open(options.file.path()) catch e {
     return io.report(2, "unmix: {options.file}: {system.unquoted_line(e.reason)}")
   }
 
   all_unmixed = (if options.is_table {
-    serve_table(unmixer)
+    serve_table(unmixer, options.decimals)
   } else {
-    serve(unmixer)
+    serve(unmixer, options.decimals)
   }) catch failure {
     return match failure {
       :bad_header(reason) =>

@@ -1,6 +1,15 @@
 // Turns proportions in parts per million into percentages.
 
+import cli
 import ./rounding
+
+pub type Decimals = zero | one | two
+
+pub Decimals is cli.Cli {
+  zero as "0"
+  one as "1"
+  two as "2"
+}
 
 // A Decimal is always written with all of its places.
 pub type Whole = Decimal(0)

@@ -3,6 +3,7 @@
 import json { Json }
 import ./answers { Answer }
 import ./headers { Header }
+import ./percents { Decimals, Hundredths, Tenths, Whole }
 import ./solver { EndMembers }
 import ./unmixer { Unmixer }
 
@@ -42,14 +43,15 @@ pub fn answer(unmixer: Unmixer, header: Header, line_number: Int, line: [u8]) ->
 }
 
 // The answers' header, for end members with these names.
-pub fn headings(copied: [Text], names: [Text]) -> List<Text> {
+pub fn headings(copied: [Text], names: [Text], decimals: Decimals?) -> List<Text> {
   claim result.size == copied.size + names.size + 5
   claim result[1..1 + copied.size] == copied
 
+  unit = if decimals is none { "ppm" } else { "percent" }
   var cells: List<Text> = ["line"]
   cells.extend(copied)
   cells.push("status")
-  cells.extend(names.map(name => "{name}_ppm"))
+  cells.extend(names.map(name => "{name}_{unit}"))
   cells.extend(["residual", "unexplained", "reason"])
   cells
 }
@@ -58,15 +60,30 @@ fn cell_of<T: Json>(value: T?) -> Text {
   if value is some(number) { json.encode(number) } else { "" }
 }
 
+fn cells_by_name<T: Json + Copy>(values: Map<Text, T>?, names: [Text]) -> List<Text> {
+  names.map(name => cell_of(values?.get(name)))
+}
+
 // The row that goes under `headings`.
-pub fn answer_cells(given: Answer, copied: [Text], names: [Text]) -> List<Text> {
+pub fn answer_cells(
+  given: Answer,
+  copied: [Text],
+  names: [Text],
+  decimals: Decimals?,
+) -> List<Text> {
   claim result.size == copied.size + names.size + 5
   claim result[1..1 + copied.size] == copied
 
   var cells: List<Text> = ["{given.line}"]
   cells.extend(copied)
   cells.push(given.status.name)
-  cells.extend(names.map(name => cell_of(given.ppm?.get(name))))
+  cells.extend(match decimals {
+    none => cells_by_name(given.ppm, names)
+    some(:zero) => cells_by_name(given.in_percent<Whole>().percent, names)
+    some(:one) => cells_by_name(given.in_percent<Tenths>().percent, names)
+    some(:two) => cells_by_name(given.in_percent<Hundredths>().percent, names)
+  })
+
   cells.extend([cell_of(given.residual), cell_of(given.unexplained), given.reason else ""])
   cells
 }

@@ -9,13 +9,14 @@ fn gap() -> Unmixer { Unmixer.open("testdata/gap.txt") }
 
 fn boat_header() -> Header { Header.read("grab,1,2,3,4,boat") }
 
-fn cells_for(unmixer: Unmixer, line: [u8]) -> List<Text> {
+fn cells_for(unmixer: Unmixer, line: [u8], decimals: Decimals? = none) -> List<Text> {
   header = boat_header()
-  answer_cells(answer(unmixer, header, 7, line), header.copied_cells(line), unmixer.names)
+  given = answer(unmixer, header, 7, line)
+  answer_cells(given, header.copied_cells(line), unmixer.names, decimals)
 }
 
 test "the answers' header has the copied columns, and one for each end member" {
-  expect headings(["grab", "status"], ["fine", "coarse"]).join("|")
+  expect headings(["grab", "status"], ["fine", "coarse"], none).join("|")
     == "line|grab|status|status|fine_ppm|coarse_ppm|residual|unexplained|reason"
 }
 
@@ -28,6 +29,12 @@ test "the values that an answer lacks are empty" {
 
   Solver.fit.answer_next(:timed_out)
   expect cells_for(unmixer, "G1,1,1,2,,Tern").join("|")
+    == "7|G1|Tern|failed|||||the solver took too long"
+}
+
+test "a failed row has no percentages" {
+  Solver.fit.answer_next(:timed_out)
+  expect cells_for(gap(), "G1,1,1,2,,Tern", each(Decimals.all)).join("|")
     == "7|G1|Tern|failed|||||the solver took too long"
 }
 
@@ -57,12 +64,13 @@ test "a row gets the answer that its grab gets as JSON" (
 test "a damaged row gets a whole row that reads back, and never troubles the solver" (
   position: u8,
   byte: u8?,
+  decimals: Decimals?,
 ) {
   var line = copy `"G""1",.5,"1e2",20,,"Ærø, II"`.bytes
   at = Int(position) % line.size
   if byte is some(replacement) { line[at] = replacement } else { line.truncate(at) }
 
-  cells = cells_for(gap(), line)
+  cells = cells_for(gap(), line, decimals)
   expect cells.size == 9 and cells[3] != "failed"
   expect rows.split(rows.join(cells)).cells == cells.map(cell => copy cell.bytes)
 }
