@@ -7,6 +7,8 @@ import random
 import subprocess
 import time
 
+from model import percentages
+
 rng = random.Random(1)
 
 
@@ -49,6 +51,14 @@ def check(members, bins, grabs):
     for row, answer in zip(output.splitlines()[1:], answers, strict=True):
         numbers = [*answer["ppm"].values(), answer["residual"], answer["unexplained"]]
         assert [float(cell) for cell in row.split(",")[3:-1]] == numbers, row
+
+    started = time.monotonic()
+    command = [os.environ["PROGRAM"], "--table", "--percent", "2", "members.txt"]
+    output = subprocess.check_output(command, input=sent, text=True)
+    print(f"the same, in percent: {time.monotonic() - started:.1f} s")
+
+    expected = [percentages(shares, 2) for shares in mixes] * (grabs // 10)
+    assert [row.split(",")[3:-3] for row in output.splitlines()[1:]] == expected
 
 
 check(members=5, bins=100, grabs=30_000)

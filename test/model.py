@@ -91,3 +91,13 @@ def either_side_of_limit(alike, distinct):
 def most_alike(alike, distinct):
     """Moves the first curves toward the second, just until they can be told apart."""
     return either_side_of_limit(alike, distinct)[1]
+
+
+def percentages(ppm, decimals):
+    """Each is written to the nearest. While they miss 100, the one that's furthest off that way is moved."""
+    exact = [Fraction(share * 10 ** decimals, 10_000) for share in ppm]
+    steps = [int(part + Fraction(1, 2)) for part in exact]
+    while excess := sum(steps) - 100 * 10 ** decimals:
+        furthest = (max if excess > 0 else min)(range(len(steps)), key=lambda at: (steps[at] - exact[at], at))
+        steps[furthest] -= 1 if excess > 0 else -1
+    return [f"{step / 10 ** decimals:.{decimals}f}" for step in steps]

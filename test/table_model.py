@@ -1,7 +1,8 @@
 #!/usr/bin/env python3
 """Compares all that the built program, $PROGRAM, prints for messy tables with a plain model.
 
-The model reads and writes the table. It gets each grab's answer by sending it as JSON.
+The model reads and writes the table. It gets each grab's answer by sending it as JSON,
+in parts per million.
 """
 import json
 import math
@@ -10,6 +11,8 @@ import random
 import re
 import subprocess
 from pathlib import Path
+
+from model import percentages
 
 MARK = b"\xef\xbb\xbf"
 NAMES = ["mud", 'sand,"grey"']
@@ -68,7 +71,14 @@ def grab_or_reason(line, headings, edge_columns):
             "amounts": [float(amount) for amount in amounts]}
 
 
-def model(table):
+def proportions(answer, decimals):
+    if "ppm" not in answer:
+        return [""] * len(NAMES)
+    ppm = [answer["ppm"][name] for name in NAMES]
+    return ppm if decimals is None else percentages(map(int, ppm), decimals)
+
+
+def model(table, decimals):
     """Returns the exit code and the output."""
     numbered = enumerate(re.split(b"\r?\n", table.removeprefix(MARK)), start=1)
     lines = [(number, line) for number, line in numbered if line.strip(b", \t\r\f")]
@@ -88,13 +98,13 @@ def model(table):
     sent = "".join(json.dumps(grab) + "\n" for grab in grabs if isinstance(grab, dict))
     answers = (json.loads(line, parse_int=str, parse_float=str) for line in run(sent.encode()).stdout.splitlines())
     measures = ["residual", "unexplained", "reason"]
+    unit = "_ppm" if decimals is None else "_percent"
     code, output = 0, MARK * table.startswith(MARK)
-    output += written(["line", *copied(headings), "status", *(name + "_ppm" for name in NAMES), *measures])
+    output += written(["line", *copied(headings), "status", *(name + unit for name in NAMES), *measures])
     for (number, line), grab in zip(lines, grabs):
         answer = next(answers) if isinstance(grab, dict) else {"status": "refused", "reason": grab}
         code |= answer["status"] != "unmixed"
-        output += written([str(number), *copied(read(line)[0]), answer["status"],
-                           *(answer.get("ppm", {}).get(name, "") for name in NAMES),
+        output += written([str(number), *copied(read(line)[0]), answer["status"], *proportions(answer, decimals),
                            *(answer.get(measure, "") for measure in measures)])
     return code, output
 
@@ -111,6 +121,8 @@ def spelled(cell):
 
 
 def amount():
+    if rng.random() < 0.01:
+        return b"-2"
     return rng.choice([b"0", b"0", b" 3. ", b"+.5", b"1E-05", b"1e-999", b"-0", b"%.25f" % rng.random()])
 
 
@@ -133,9 +145,13 @@ seen = b""
 for _ in range(170):
     table = random_table()
     result = run(table, "--table")
-    assert (result.returncode, result.stdout) == model(table), (table, result)
+    assert (result.returncode, result.stdout) == model(table, None), (table, result)
     assert (b"header" in result.stderr) == (result.returncode == 2), result
     seen += result.stdout + result.stderr
+
+    decimals = rng.randrange(3)
+    result = run(table, "--table", "--percent", str(decimals))
+    assert (result.returncode, result.stdout) == model(table, decimals), (table, result)
 
 for words in ["unmixed", "UTF-8", "broken", "1 cell,", "cells,", "blank", "a number", "negative", "zero", "its sizes",
               "4 amounts", "edges, and the file", "table's header", "lone carriage return"]:
