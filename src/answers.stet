@@ -35,6 +35,21 @@ pub data PercentAnswer<Percent> {
 pub PercentAnswer<Percent: Json> is Json
 
 pub fn Answer.in_percent<Percent: Decimal>(self) -> PercentAnswer<Percent> {
+  // Only the proportions change.
+  claim result.line == @line and result.grab == @grab and result.status == @status
+  claim identical(result.residual, @residual)
+  claim result.unexplained == @unexplained and result.reason == @reason
+  claim (result.percent is none) == (@ppm is none)
+
+  claim if @is_well_formed() and @ppm is some(ppm) and result.percent is some(percent) {
+    percent.keys() == ppm.keys()
+      and percents.is_rounded(
+        percent.values().map(part => part.units),
+        ppm.values(),
+        Percent.places,
+      )
+  }
+
   PercentAnswer {
     line: @line,
     grab: @grab,

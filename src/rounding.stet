@@ -36,6 +36,11 @@ pub fn apportion(weights: [Int], whole: Int) -> List<Int> {
   claim result.sum() == whole and every share in result { share >= 0 }
   claim is_largest_remainder(result, weights, whole)
 
+  // Each share is less than one from its quota.
+  claim every i, weight in weights {
+    (result[i] * weights.sum() - weight * whole).abs() < weights.sum()
+  }
+
   // An end member that the solver didn't find is never reported.
   claim every i in 0..weights.size {
     if weights[i] == 0 { result[i] == 0 }

@@ -1,0 +1,74 @@
+// Why largest remainder gives the nearest percentages, if those sum to 100.
+
+part of percents
+
+proof fn equal_if_same_sum(low: [Int], high: [Int]) {
+  require low.size == high.size, every at in 0..low.size { low[at] <= high[at] }
+
+  claim low.sum() <= high.sum()
+  claim if low.sum() == high.sum() { low == high }
+
+  if low.size > 0 {
+    last = low.size - 1
+    equal_if_same_sum(low[..last], high[..last])
+    prove low.sum() == low[..last].sum() + low[last]
+    prove high.sum() == high[..last].sum() + high[last]
+  }
+}
+
+proof fn quota_in_steps(share: Int, step: Int) {
+  require share >= 0, step is 100 | 1000 | 10_000
+
+  claim share * (1_000_000 / step) / 1_000_000 == share / step
+  claim share * (1_000_000 / step) % 1_000_000 == share % step * (1_000_000 / step)
+  claim (share + step / 2) / step == share / step + if share % step >= step / 2 { 1 } else { 0 }
+}
+
+// If one is above its nearest, its remainder is under a half. So is that of any that was rounded
+// down, which is then not below its nearest.
+proof fn errs_one_way(steps: [Int], ppm: [Int], step: Int, above: Int, other: Int) {
+  require step is 100 | 1000 | 10_000, is_whole_mix(ppm)
+  require rounding.is_largest_remainder(steps, ppm, 1_000_000 / step)
+  require 0 <= above < ppm.size, 0 <= other < ppm.size
+
+  claim steps[above] <= nearest_steps(ppm, step)[above]
+    or steps[other] >= nearest_steps(ppm, step)[other]
+
+  quota_in_steps(ppm[above], step)
+  quota_in_steps(ppm[other], step)
+}
+
+proof fn is_within_a_step(count: Int, share: Int, step: Int) {
+  require share >= 0, step is 100 | 1000 | 10_000
+  require (count * 1_000_000 - share * (1_000_000 / step)).abs() < 1_000_000
+
+  claim (count * step - share).abs() < step
+}
+
+proof fn steps_are_rounded(steps: [Int], ppm: [Int], places: Int) {
+  spec whole = 1_000_000 / ppm_per_step(places)
+
+  require rounding.is_largest_remainder(steps, ppm, whole)
+  require steps.sum() == whole, every count in steps { count >= 0 }
+  require every at, share in ppm { (steps[at] * ppm.sum() - share * whole).abs() < ppm.sum() }
+
+  claim if is_whole_mix(ppm) { is_rounded(steps, ppm, places) }
+
+  if is_whole_mix(ppm) {
+    step = ppm_per_step(places)
+    nearest = nearest_steps(ppm, step)
+    prove every at, share in ppm { (steps[at] * step - share).abs() < step } by {
+      is_within_a_step(steps[at], share, step)
+    }
+
+    if range_list(0, ppm.size).first_where(at => steps[at] > nearest[at]) is some(above) {
+      prove every at in 0..ppm.size { nearest[at] <= steps[at] } by {
+        errs_one_way(steps, ppm, step, above, at)
+      }
+
+      equal_if_same_sum(nearest, steps)
+    } else {
+      equal_if_same_sum(steps, nearest)
+    }
+  }
+}
