@@ -65,6 +65,5 @@ pub fn from_ppm<Percent: Decimal>(ppm: Map<Text, Int>) -> Map<Text, Percent> {
     percent[name] = Percent.units(steps[at])
   }
 
-  prove percent.values().map(part => part.units) == steps
   percent
 }

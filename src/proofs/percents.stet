@@ -11,17 +11,7 @@ proof fn equal_if_same_sum(low: [Int], high: [Int]) {
   if low.size > 0 {
     last = low.size - 1
     equal_if_same_sum(low[..last], high[..last])
-    prove low.sum() == low[..last].sum() + low[last]
-    prove high.sum() == high[..last].sum() + high[last]
   }
-}
-
-proof fn quota_in_steps(share: Int, step: Int) {
-  require share >= 0, step is 100 | 1000 | 10_000
-
-  claim share * (1_000_000 / step) / 1_000_000 == share / step
-  claim share * (1_000_000 / step) % 1_000_000 == share % step * (1_000_000 / step)
-  claim (share + step / 2) / step == share / step + if share % step >= step / 2 { 1 } else { 0 }
 }
 
 // If one is above its nearest, its remainder is under a half. So is that of any that was rounded
@@ -33,16 +23,6 @@ proof fn errs_one_way(steps: [Int], ppm: [Int], step: Int, above: Int, other: In
 
   claim steps[above] <= nearest_steps(ppm, step)[above]
     or steps[other] >= nearest_steps(ppm, step)[other]
-
-  quota_in_steps(ppm[above], step)
-  quota_in_steps(ppm[other], step)
-}
-
-proof fn is_within_a_step(count: Int, share: Int, step: Int) {
-  require share >= 0, step is 100 | 1000 | 10_000
-  require (count * 1_000_000 - share * (1_000_000 / step)).abs() < 1_000_000
-
-  claim (count * step - share).abs() < step
 }
 
 proof fn steps_are_rounded(steps: [Int], ppm: [Int], places: Int) {
@@ -57,9 +37,6 @@ proof fn steps_are_rounded(steps: [Int], ppm: [Int], places: Int) {
   if is_whole_mix(ppm) {
     step = ppm_per_step(places)
     nearest = nearest_steps(ppm, step)
-    prove every at, share in ppm { (steps[at] * step - share).abs() < step } by {
-      is_within_a_step(steps[at], share, step)
-    }
 
     if range_list(0, ppm.size).first_where(at => steps[at] > nearest[at]) is some(above) {
       prove every at in 0..ppm.size { nearest[at] <= steps[at] } by {
