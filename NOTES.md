@@ -52,8 +52,8 @@
   grabs may share a name.
 - A table's lines end in LF or CRLF, or at the input's end. In a row, any other CR is part of its
   cell.
-- A header is bad if it has a CR outside a quoted cell, unless only CRs follow it on that line. Those
-  are part of its last cell, so they break one that's quoted.
+- A header is bad if it has a CR outside a quoted cell, unless only CRs follow it on that line.
+  Those are part of its last cell, so they break one that's quoted.
 - A cell that begins with a quote has to end with one, and double any inside, or it's broken. In
   other cells a quote is plain text, even after a space.
 - A table's line is blank if it has only commas and ASCII white space: spaces, tabs, CRs and form
