@@ -1,13 +1,11 @@
 # Notes
 ## Open questions
-- **Is it right that percentages always sum to 100, even if one is then not the nearest?** The
-  request for `--percent` only says that each is rounded. But three equal parts would then be 33, 33
-  and 33, and SPEC.md has proportions "summing exactly to one". So they're 34, 33 and 33. Whenever
-  rounding each to the nearest does sum to 100, that's what's given.
+None.
 
 ## Rules that must always hold
 1. A grab's proportions are whole parts per million, are never negative, and sum to exactly one
-   million. As percentages, they're never negative, and sum to exactly 100.
+   million. As percentages, they're never negative, and sum to exactly 100, even where one is then
+   not the nearest. So three equal parts are 34, 33 and 33.
 2. They're the solver's answer, rounded by largest remainder. Percentages are those parts per
    million, rounded by largest remainder again.
 3. The solver's answer is the nonnegative mix of end members that's closest to the grab.
