@@ -313,6 +313,49 @@ test "a header with the wrong edges gets each row refused by name" with scenario
   expect_table("two", input, 1, stdout)
 }
 
+const shelf_results = "status,mud_ppm,silt_ppm,sand_ppm,residual,unexplained,reason"
+const ns_041_results = "unmixed,215297,284682,500021,0.019800774687699793,25056,"
+
+test "a row with grains under an open-ended heading is refused" with scenarios {
+  input = lines([
+    "Sample,<0.5,0.5,4,16,63,125,250,500,>500",
+    "A,0,1.2,1.5,1.9,1.7,2.4,1.3,,90",
+    "B,0.00,12,15,19,17,24,13,,",
+    "C,0.4,12,15,19,17,24,13,,2",
+    "D, ,12,15,19,17,24,13,,n/a",
+    "E,1,12,?,19,17,24,13,,0",
+    "F,0,12,-1,19,17,24,13,,-3",
+    "G,0,12,-1,19,17,24,13,,-0",
+  ])
+  stdout = lines([
+    "line,Sample,<0.5,>500,{shelf_results}",
+    "2,A,0,90,refused,,,,,,its bins don't match: it has an amount under >500",
+    "3,B,0.00,,{ns_041_results}",
+    "4,C,0.4,2,refused,,,,,,its bins don't match: it has an amount under <0.5",
+    "5,D, ,n/a,refused,,,,,,its bins don't match: it has an amount under >500",
+    "6,E,1,0,refused,,,,,,amount 2 isn't a number",
+    "7,F,0,-3,refused,,,,,,its bins don't match: it has an amount under >500",
+    "8,G,0,-0,refused,,,,,,amount 2 is negative",
+  ])
+  expect_table("shelf", input, 1, stdout)
+}
+
+test "an open-ended heading isn't the first, has a digit and begins with its sign" with scenarios {
+  input = lines([
+    `>1 grab,<note>,mud <63,0.5,4,16,63,125,250,500, ≥ 500 µm ,"≤0,5"`,
+    "A,shelly,46,12,15,19,17,24,13,,0,0",
+    "B,soft,46,12,15,19,17,24,13,,1e-3,0",
+    "C,,46,12,15,19,17,24,13,,,7",
+  ])
+  stdout = lines([
+    `line,>1 grab,<note>,mud <63, ≥ 500 µm ,"≤0,5",` + shelf_results,
+    "2,A,shelly,46,0,0,{ns_041_results}",
+    "3,B,soft,46,1e-3,0,refused,,,,,,its bins don't match: it has an amount under ≥ 500 µm",
+    `4,C,,46,,7,refused,,,,,,"its bins don't match: it has an amount under ≤0,5"`,
+  ])
+  expect_table("shelf", input, 1, stdout)
+}
+
 test "nothing is printed for a bad header, and the end-member file's faults come first"
     with scenarios {
   input = each("", "\u{feff}") + lines(["grab;2;16;63;500;2000", "G1;1;1;2;0;"])
