@@ -5,7 +5,7 @@ import ./rows
 
 // Columns count from 0. Each one either has an edge or is copied into the answers.
 pub type Header {
-  pub readonly width: Size,
+  pub readonly headings: List<List<u8>>,
   pub readonly edges: List<F64>,
   pub readonly edge_columns: List<Size>,
   pub readonly copied_columns: List<Size>,
@@ -17,6 +17,12 @@ pub data BadLine { reason: Text }
 const spaces = ascii_set(" ")
 
 fn number_in(cell: [u8]) -> F64? { cell.trim_chars(spaces).to_float() }
+
+// Labs head a bin that has only one edge as in `>500`.
+fn is_open_ended(heading: [u8]) -> Bool {
+  text = heading.trim_chars(spaces)
+  ["<", ">", "≤", "≥"].any(sign => text.starts_with(sign)) and text.any(byte => byte.is_digit())
+}
 
 fn cells_of(line: [u8]) -> List<List<u8>> {
   if line.utf8() is none { fail BadLine { reason: "it isn't UTF-8" } }
@@ -36,6 +42,16 @@ spec fn holds(cells: [List<u8>], column: Int, number: F64) -> Bool {
   0 <= column < cells.size and number_in(cells[column]) is some(found) and identical(found, number)
 }
 
+// The row has nothing but spaces or a zero under each open-ended heading.
+pub spec fn Header.leaves_no_grains_out(self, line: [u8]) -> Bool {
+  cells = rows.split(line).cells
+  cells.size == @headings.size and every column, cell in cells {
+    if column > 0 and is_open_ended(@headings[column]) {
+      (every byte in cell { byte == ' ' }) or number_in(cell) == 0.0
+    }
+  }
+}
+
 // A table whose lines end in a lone CR arrives as one line, which would pass for a header.
 fn has_lone_cr(line: [u8]) -> Bool {
   last = line.find_last_where(byte => byte != '\r') else return false
@@ -46,7 +62,7 @@ pub fn Header.read(line: [u8]) -> Header {
   claim if succeeds {
     headings = rows.split(line).cells
     columns = range_list(0, headings.size)
-    result.width == headings.size
+    result.headings == headings
       and result.edge_columns == columns.filter(column => is_edge(headings, column))
       and result.copied_columns == columns.filter(column => not is_edge(headings, column))
       and result.edges.size == result.edge_columns.size
@@ -72,23 +88,23 @@ pub fn Header.read(line: [u8]) -> Header {
     fail BadLine { reason: "it has {edges.size.with_noun("edge", "edges")}, and needs at least 2" }
   }
 
-  Header { width: headings.size, edges, edge_columns, copied_columns }
+  Header { headings, edges, edge_columns, copied_columns }
 }
 
 pub fn Header.grab_in(self, line: [u8]) -> Grab {
   // Nothing is made up or moved: each amount is the number under its own edge.
   claim if succeeds {
     cells = rows.split(line).cells
-    cells.size == @width
+    cells.size == @headings.size
       and identical(result.edges, @edges)
       and @edge_columns.size - 1 <= result.amounts.size <= @edge_columns.size
       and every at, amount in result.amounts { holds(cells, @edge_columns[at], amount) }
   }
 
   cells = cells_of(line)
-  if cells.size != @width {
+  if cells.size != @headings.size {
     found = cells.size.with_noun("cell", "cells")
-    fail BadLine { reason: "it has {found}, and the header has {@width}" }
+    fail BadLine { reason: "it has {found}, and the header has {@headings.size}" }
   }
 
   name = cells[0].utf8() else panic("a cell of a UTF-8 line is UTF-8")

@@ -11,6 +11,9 @@ pub fn answer(unmixer: Unmixer, header: Header, line_number: Int, line: [u8]) ->
   claim result.is_well_formed() and result.reports_outcome(unmixer.names)
   claim result.line == line_number
 
+  // The proportions speak for all of a row's grains.
+  claim if result.status is :unmixed { header.leaves_no_grains_out(line) }
+
   // A row that can't be read is refused. Any other has the status that its own grab earned.
   claim Header.grab_in.calls.size == 1
   claim before Header.grab_in(by, read) { identical(by, header) and read == line }

@@ -18,6 +18,7 @@ MARK = b"\xef\xbb\xbf"
 NAMES = ["mud", 'sand,"grey"']
 CELL = re.compile(r'(?:"((?:[^"]|"")*)"|((?!")[^,]*))(,|\Z)')
 NUMBER = re.compile(r" *[+-]?([0-9]+\.?[0-9]*|\.[0-9]+)([eE][+-]?[0-9]+)? *")
+OPEN_ENDED = re.compile(r" *[<>≤≥].*[0-9]", re.DOTALL)
 
 rng = random.Random(1)
 Path("members.txt").write_text(f"edges 1 2 4 8\n{NAMES[0]} 3 1 0\n{NAMES[1]} 1 3 0\n")
@@ -67,6 +68,9 @@ def grab_or_reason(line, headings, edge_columns):
     for number, amount in enumerate(amounts, start=1):
         if not is_number(amount):
             return f"amount {number} isn't a number"
+    for heading, cell in zip(headings[1:], cells[1:]):
+        if OPEN_ENDED.match(heading) and cell.strip(" ") and not (is_number(cell) and float(cell) == 0):
+            return f"its bins don't match: it has an amount under {heading.strip(' ')}"
     return {"grab": cells[0], "edges": [float(headings[column]) for column in edge_columns],
             "amounts": [float(amount) for amount in amounts]}
 
@@ -126,11 +130,24 @@ def amount():
     return rng.choice([b"0", b"0", b" 3. ", b"+.5", b"1E-05", b"1e-999", b"-0", b"%.25f" % rng.random()])
 
 
+def nearly_open_ended():
+    parts = [["", "", "  ", "\t", "a"], ["<", ">", "≤", "≥", "≠", "<="], ["8", "8", " 0,5 µm ", "x9", "x", "²", ""]]
+    return "".join(map(rng.choice, parts)).encode()
+
+
+def nearly_nothing():
+    if rng.random() < 0.2:
+        return rng.choice([b"90", b"-1", b"5e-324", b"1e999", b"\t", b"n/a", b"0 0"])
+    return rng.choice([b"", b"  ", b"0", b" -0.0 ", b"1e-999"])
+
+
 def random_table():
     columns = [(b"1", amount), (b"2.0", amount), (b" 4", amount), (b"8e0", lambda: rng.choice([b"", b" "]))]
     for _ in range(rng.randrange(4)):
         columns.insert(rng.randrange(len(columns) + 1), (b"note" + junk()[:1], junk))
-    columns.insert(0, (rng.choice([b"grab", b"", b"1", MARK]), lambda: "Ø".encode() + junk()[:1]))
+    for _ in range(rng.randrange(3)):
+        columns.insert(rng.randrange(len(columns) + 1), (nearly_open_ended(), nearly_nothing))
+    columns.insert(0, (rng.choice([b"grab", b"", b"1", b">1", MARK]), lambda: "Ø".encode() + junk()[:1]))
 
     lines = [rng.choice([b"", b", ,\t"]) for _ in range(rng.randrange(3))]
     lines.append(b",".join(spelled(heading) for heading, _ in columns))
@@ -154,5 +171,5 @@ for _ in range(170):
     assert (result.returncode, result.stdout) == model(table, decimals), (table, result)
 
 for words in ["unmixed", "UTF-8", "broken", "1 cell,", "cells,", "blank", "a number", "negative", "zero", "its sizes",
-              "4 amounts", "edges, and the file", "table's header", "lone carriage return"]:
+              "4 amounts", "edges, and the file", "table's header", "lone carriage return", "an amount under"]:
     assert words.encode() in seen, f"no table had an answer with {words!r}"
