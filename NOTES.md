@@ -23,6 +23,7 @@ None.
 12. Copied cells read back unchanged, apart from bad bytes.
 13. A valid `--percent` changes no grab's status, reason, residual or `unexplained`, nor the exit
     code.
+14. No row is unmixed if it has grains under an open-ended heading.
 
 ## Other rules
 - The fit isn't held to a sum of one. Its weights are scaled to proportions afterward, and the
@@ -65,7 +66,11 @@ None.
   nothing, and exits with 2. The first of those is reported, and the end-member file's faults come
   before them. Wrong edges only get each row refused.
 - A row is refused for the first of these: it isn't UTF-8, a cell has a broken quote, it isn't as
-  wide as the header, its name is blank, an amount isn't a number, or what JSON would refuse it for.
+  wide as the header, its name is blank, an amount isn't a number, it has an amount under an
+  open-ended heading, or what JSON would refuse it for.
+- An open-ended heading's digit is one of 0 to 9. The reason names the first such heading that has
+  an amount, without the spaces around it. A number that's too small for a float, such as 1e-999, is
+  zero there, as it is under an edge.
 - A refused or failed row has its copied cells by position, with U+FFFD for bad bytes. A broken
   cell, those after it and those that the row lacks are empty.
 - A copied cell that a spreadsheet would run as a formula, such as one that begins with `=`, isn't

@@ -18,6 +18,10 @@ const spaces = ascii_set(" ")
 
 fn number_in(cell: [u8]) -> F64? { cell.trim_chars(spaces).to_float() }
 
+fn is_only_spaces(cell: [u8]) -> Bool { cell.all(byte => byte == ' ') }
+
+fn is_nothing(cell: [u8]) -> Bool { is_only_spaces(cell) or number_in(cell) == 0.0 }
+
 // Labs head a bin that has only one edge as in `>500`.
 fn is_open_ended(heading: [u8]) -> Bool {
   text = heading.trim_chars(spaces)
@@ -101,6 +105,8 @@ pub fn Header.grab_in(self, line: [u8]) -> Grab {
       and every at, amount in result.amounts { holds(cells, @edge_columns[at], amount) }
   }
 
+  claim if succeeds { @leaves_no_grains_out(line) }
+
   cells = cells_of(line)
   if cells.size != @headings.size {
     found = cells.size.with_noun("cell", "cells")
@@ -113,10 +119,17 @@ pub fn Header.grab_in(self, line: [u8]) -> Grab {
   var amounts = List<F64>()
   for at, column in @edge_columns {
     // No bin starts at the last edge. If there's an amount under it, the grab has one too many.
-    if at == @edge_columns.size - 1 and cells[column].trim_chars(spaces).is_empty() { break }
+    if at == @edge_columns.size - 1 and is_only_spaces(cells[column]) { break }
 
     amount = number_in(cells[column]) else fail BadLine { reason: "amount {at + 1} isn't a number" }
     amounts.push(amount)
+  }
+
+  for column, heading in @headings {
+    if column > 0 and is_open_ended(heading) and not is_nothing(cells[column]) {
+      bin = heading.trim_chars(spaces).utf8_lossy()
+      fail BadLine { reason: "its bins don't match: it has an amount under {bin}" }
+    }
   }
 
   Grab { name, edges: @edges, amounts }
