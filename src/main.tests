@@ -356,6 +356,74 @@ test "an open-ended heading isn't the first, has a digit and begins with its sig
   expect_table("shelf", input, 1, stdout)
 }
 
+const ns_042_results = "unmixed,765288,210439,24273,0.019210328911711618,20443,"
+
+test "the rows under a different header are refused, up to the next header" with scenarios {
+  input = lines([
+    "Sample,0.5,4,16,63,125,250,500",
+    "A,12,15,19,17,24,13,",
+    "Sample,500,250,125,63,16,4,0.5",
+    "B,13,24,17,19,15,12,",
+    "C,13,24",
+    "",
+    "Sample,0.5,4,16,63,125,250,500,boat",
+    "D,12,15,19,17,24,13,,Tern",
+    "Sample,0.5,4,16,63,125,250,500",
+    "E,40,31,22,6,1,0,",
+  ])
+  stdout = lines([
+    "line,Sample,{shelf_results}",
+    "2,A,{ns_041_results}",
+    "3,Sample,refused,,,,,,it's another header",
+    "4,B,refused,,,,,,it's under a different header (line 3)",
+    "5,C,refused,,,,,,it's under a different header (line 3)",
+    "7,Sample,refused,,,,,,it's another header",
+    "8,D,refused,,,,,,it's under a different header (line 7)",
+    "9,Sample,refused,,,,,,it's another header",
+    "10,E,{ns_042_results}",
+  ])
+  expect_table("shelf", input, 1, stdout)
+}
+
+test "headers are compared by their cells' text, and a grab may have the first heading as its name"
+    with scenarios {
+  input = lines([
+    "\u{feff}Sample,lat,lon,0.5,4,16,63,125,250,500\r",
+    "Sample,54.1,3.0,12,15,19,17,24,13,\r",
+    "\u{feff}Sample,\"lat\",lon,\"0.5\",4,16,63,125,250,500",
+    "B,54.2,3.1,40,31,22,6,1,0,",
+    "\u{feff}Sample,lon,lat,0.5,4,16,63,125,250,500\r",
+    "C,3.2,54.3,12,15,19,17,24,13,\r",
+  ])
+  stdout = lines([
+    "\u{feff}line,Sample,lat,lon,{shelf_results}",
+    "2,Sample,54.1,3.0,{ns_041_results}",
+    "3,\u{feff}Sample,lat,lon,refused,,,,,,it's another header",
+    "4,B,54.2,3.1,{ns_042_results}",
+    "5,\u{feff}Sample,lon,lat,refused,,,,,,it's another header",
+    "6,C,3.2,54.3,refused,,,,,,it's under a different header (line 5)",
+  ])
+  expect_table("shelf", input, 1, stdout)
+}
+
+test "another header is recognized even if the first heading is empty" with scenarios {
+  input = lines([
+    `"",0.5,4,16,63,125,250,500`,
+    ",12,15,19,17,24,13,",
+    "B,12,15,19,17,24,13,",
+    ",0.5,4,16,62.5,125,250,500",
+    "C,12,15,19,17,24,13,",
+  ])
+  stdout = lines([
+    "line,,{shelf_results}",
+    "2,,refused,,,,,,its name is blank",
+    "3,B,{ns_041_results}",
+    "4,,refused,,,,,,it's another header",
+    "5,C,refused,,,,,,it's under a different header (line 4)",
+  ])
+  expect_table("shelf", input, 1, stdout)
+}
+
 test "nothing is printed for a bad header, and the end-member file's faults come first"
     with scenarios {
   input = each("", "\u{feff}") + lines(["grab;2;16;63;500;2000", "G1;1;1;2;0;"])
