@@ -75,6 +75,33 @@ def grab_or_reason(line, headings, edge_columns):
             "amounts": [float(amount) for amount in amounts]}
 
 
+def exact_cells(line):
+    """Returns the bytes of the cells before any broken one, which is then None."""
+    cells, fault = read(line.decode("latin-1").encode())
+    return [cell.encode("latin-1") for cell in cells] + [None] * bool(fault)
+
+
+def header_cells(line, header, last_edge_column):
+    """Returns the line's cells if it's another header."""
+    headings = exact_cells(header)
+    for cells in exact_cells(line), exact_cells(line.removeprefix(MARK)):
+        if cells[0] == headings[0]:
+            is_row = None not in cells and len(cells) == len(headings) and not cells[last_edge_column].strip(b" ")
+            return None if is_row else cells
+
+
+def grabs_or_reasons(header, lines, edge_columns):
+    later_headers = {number: header_cells(line, header, edge_columns[-1]) for number, line in lines}
+    for number, line in lines:
+        last = max((at for at, cells in later_headers.items() if cells and at <= number), default=None)
+        if last == number:
+            yield "it's another header"
+        elif last and later_headers[last] != exact_cells(header):
+            yield f"it's under a different header (line {last})"
+        else:
+            yield grab_or_reason(line, read(header)[0], edge_columns)
+
+
 def proportions(answer, decimals):
     if "ppm" not in answer:
         return [""] * len(NAMES)
@@ -98,7 +125,7 @@ def model(table, decimals):
         return [cell for column, cell in enumerate((cells + [""] * len(headings))[:len(headings)])
                 if column not in edge_columns]
 
-    grabs = [grab_or_reason(line, headings, edge_columns) for _, line in lines]
+    grabs = list(grabs_or_reasons(header, lines, edge_columns))
     sent = "".join(json.dumps(grab) + "\n" for grab in grabs if isinstance(grab, dict))
     answers = (json.loads(line, parse_int=str, parse_float=str) for line in run(sent.encode()).stdout.splitlines())
     measures = ["residual", "unexplained", "reason"]
@@ -141,6 +168,19 @@ def nearly_nothing():
     return rng.choice([b"", b"  ", b"0", b" -0.0 ", b"1e-999"])
 
 
+def another_header(headings):
+    """Most are the same. The others differ in any way, and some of those pass for a row."""
+    cells = list(headings)
+    at = rng.randrange(len(cells))
+    match rng.randrange(12):
+        case 0: cells[1:] = reversed(cells[1:])
+        case 1: cells[at] += junk()
+        case 2: del cells[at]
+        case 3: cells.append(junk())
+        case 4: cells[cells.index(b"8e0")] = rng.choice([b"", b" ", b"\t", b"8"])
+    return rng.choice([b"", MARK]) + b",".join(map(spelled, cells)) + b',"' * (rng.random() < 0.05)
+
+
 def random_table():
     columns = [(b"1", amount), (b"2.0", amount), (b" 4", amount), (b"8e0", lambda: rng.choice([b"", b" "]))]
     for _ in range(rng.randrange(4)):
@@ -151,7 +191,10 @@ def random_table():
 
     lines = [rng.choice([b"", b", ,\t"]) for _ in range(rng.randrange(3))]
     lines.append(b",".join(spelled(heading) for heading, _ in columns))
+    is_joined = rng.random() < 0.4
     for _ in range(40):
+        while is_joined and rng.random() < 0.2:
+            lines.append(another_header([heading for heading, _ in columns]))
         lines.append(junk() if rng.random() < 0.1 else b",".join(spelled(cell()) for _, cell in columns))
     endings = [b"\n", b"\r\n"] if rng.random() < 0.9 else [b"\r", b"\r", b"\r\r\n"]
     ended = b"".join(line + rng.choice(endings) for line in lines)
@@ -159,7 +202,7 @@ def random_table():
 
 
 seen = b""
-for _ in range(170):
+for _ in range(250):
     table = random_table()
     result = run(table, "--table")
     assert (result.returncode, result.stdout) == model(table, None), (table, result)
@@ -171,5 +214,6 @@ for _ in range(170):
     assert (result.returncode, result.stdout) == model(table, decimals), (table, result)
 
 for words in ["unmixed", "UTF-8", "broken", "1 cell,", "cells,", "blank", "a number", "negative", "zero", "its sizes",
-              "4 amounts", "edges, and the file", "table's header", "lone carriage return", "an amount under"]:
+              "4 amounts", "edges, and the file", "table's header", "lone carriage return", "an amount under",
+              "another header", "different header"]:
     assert words.encode() in seen, f"no table had an answer with {words!r}"
