@@ -1,6 +1,9 @@
 # Notes
 ## Open questions
-None.
+- **Should a header be recognized if it only differs from the first by a stray byte order mark?** A
+  mark that isn't at the very start of the input is part of the first heading, as it is after a
+  blank export. Later headers are then only recognized if they have a mark too. Nor is a header
+  that's after two marks. The rows below one that isn't recognized are read by the first's edges.
 
 ## Rules that must always hold
 1. A grab's proportions are whole parts per million, are never negative, and sum to exactly one
@@ -19,11 +22,13 @@ None.
 10. A grab that can be read gets the same status, proportions, residual and `unexplained` from a
     table as from JSON, also after a crash.
 11. Each row of a table that isn't blank gets exactly one answer row, in order, as wide as the
-    answers' header. A bad row never affects another.
+    answers' header. So does each later header. A bad row never affects another, unless it's taken
+    for a header.
 12. Copied cells read back unchanged, apart from bad bytes.
 13. A valid `--percent` changes no grab's status, reason, residual or `unexplained`, nor the exit
     code.
-14. No row is unmixed if it has grains under an open-ended heading.
+14. No row is unmixed if it has grains under an open-ended heading, or if the last recognized header
+    before it differs from the first.
 
 ## Other rules
 - The fit isn't held to a sum of one. Its weights are scaled to proportions afterward, and the
@@ -65,9 +70,12 @@ None.
 - A header that has such a CR, isn't UTF-8, has a broken cell or has fewer than two edges prints
   nothing, and exits with 2. The first of those is reported, and the end-member file's faults come
   before them. Wrong edges only get each row refused.
-- A row is refused for the first of these: it isn't UTF-8, a cell has a broken quote, it isn't as
-  wide as the header, its name is blank, an amount isn't a number, it has an amount under an
-  open-ended heading, or what JSON would refuse it for.
+- A later line that starts with the first heading, and has a broken cell, is a different header.
+  Headers are compared byte for byte once they're unquoted, so `4` and `4.0` differ.
+- A line is refused for the first of these: it's another header, it's under a different header, it
+  isn't UTF-8, a cell has a broken quote, it isn't as wide as the header, its name is blank, an
+  amount isn't a number, it has an amount under an open-ended heading, or what JSON would refuse it
+  for.
 - An open-ended heading's digit is one of 0 to 9. The reason names the first such heading that has
   an amount, without the spaces around it. A number that's too small for a float, such as 1e-999, is
   zero there, as it is under an edge.

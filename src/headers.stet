@@ -11,8 +11,13 @@ pub type Header {
   pub readonly copied_columns: List<Size>,
 }
 
+// What a line after the header is. Labs join their exports, so it may be another header.
+pub type LineKind = row | same_header | different_header
+
 // Why a line can't be read as a header, or as a grab.
 pub data BadLine { reason: Text }
+
+pub const byte_order_mark = "\u{feff}"
 
 const spaces = ascii_set(" ")
 
@@ -93,6 +98,26 @@ pub fn Header.read(line: [u8]) -> Header {
   }
 
   Header { headings, edges, edge_columns, copied_columns }
+}
+
+// Returns the line's cells if the first is the first heading, as it stands or after a byte order
+// mark. The heading has a mark of its own if that wasn't at the very start of the input.
+fn Header.split_if_named_alike(self, line: [u8]) -> rows.Row? {
+  for text in [line, line.strip_prefix(byte_order_mark) else line] {
+    if rows.first_cell(text) == @headings[0] { return rows.split(text) }
+  }
+
+  none
+}
+
+pub fn Header.kind_of(self, line: [u8]) -> LineKind {
+  row = @split_if_named_alike(line) else return :row
+  if row.is_broken or row.cells.size != @headings.size { return :different_header }
+  if row.cells == @headings { return :same_header }
+
+  // A grab may have the first heading as its name.
+  last_edge = @edge_columns[@edge_columns.size - 1]
+  if is_only_spaces(row.cells[last_edge]) { :row } else { :different_header }
 }
 
 pub fn Header.grab_in(self, line: [u8]) -> Grab {

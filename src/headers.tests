@@ -103,3 +103,26 @@ test "a row's cells are copied by position, whatever is wrong with it" {
   expect header.copied_cells(`G1,3,"soft"!,5,,Tern`) == ["G1", "", ""]
   expect header.copied_cells(with_bad_bytes(`G?,?,"a?",5,,"?`)) == ["G\u{fffd}", "a\u{fffd}", ""]
 }
+
+test "a line that starts with the first heading is a header, unless it has the shape of a row" {
+  (line, kind) = each(
+    (`"grab","1",note,2,4,"boat"`, LineKind.same_header),
+    ("grab,1.0,note,2,4,boat", :different_header),
+    ("grab,1,note,2,4,boat,", :different_header),
+    (`grab,1,note,2,4,boat,"`, :different_header),
+    ("grab,1,note,2,4,b?t", :different_header),
+    ("grab", :different_header),
+    ("grab,3,,5,\t,Tern", :different_header),
+    (`grab,3,,5,,"Tern`, :different_header),
+    (`grab,3,?,5," ",Tern`, :row),
+    (" grab,1,note,2,4,boat", :row),
+    ("Grab,1,note,2,4,boat", :row),
+    (`"grab,1,note,2,4,boat`, :row),
+  )
+  expect boat_header().kind_of(with_bad_bytes(each("", byte_order_mark) + line)) == kind
+}
+
+test "a header is recognized again if it keeps a byte order mark, as after a blank export" {
+  line = byte_order_mark + each("grab", `"grab, id"`) + ",1,2"
+  expect Header.read(line).kind_of(line) is :same_header
+}

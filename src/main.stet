@@ -6,7 +6,7 @@ import io
 import json
 import system
 import ./answers
-import ./headers { Header }
+import ./headers { Header, byte_order_mark }
 import ./percents { Decimals, Hundredths, Tenths, Whole }
 import ./rows
 import ./tables
@@ -95,8 +95,6 @@ fn serve(unmixer: Unmixer, decimals: Decimals?) -> Bool {
   }
 }
 
-const byte_order_mark = "\u{feff}"
-
 // `read_line` drops the mark, so this looks ahead. It asks for one byte at a time, so that it never
 // waits for more than the first line.
 fn starts_with_mark(edit input: io.Reader) -> Bool {
@@ -150,7 +148,7 @@ fn serve_table(unmixer: Unmixer, decimals: Decimals?) -> Bool {
     (last io.Reader.read_line returned some(read) and line == read) and rows_to_answer() == 1
   }
 
-  claim before tables.answer(_, header, number, line) {
+  claim before tables.answer(_, header, number, line, _, _) {
     (last io.Reader.read_line returned some(read) and line == read)
       and (last Header.read returned first and identical(header, first))
       and not is_blank_row(line)
@@ -191,13 +189,14 @@ fn serve_table(unmixer: Unmixer, decimals: Decimals?) -> Bool {
 
   // The result speaks for every row.
   claim if succeeds {
-    result == every tables.answer(_, _, _, _) returned given { given.status is :unmixed }
+    result == every tables.answer(_, _, _, _, _, _) returned given { given.status is :unmixed }
   }
 
   claim never uses Stdout except [io.write_stdout]
   claim never uses Stdin except [io.stdin, io.Reader.fill, io.Reader.read_line]
 
   var input = io.stdin(), line_number = 0, all_unmixed = true, known_header: Header? = none
+  var different_line: Int? = none
   has_mark = starts_with_mark(edit input) catch e { fail StreamError.read_failed(e) }
   loop {
     invariant is_table_caught_up() and io.Reader.read_line never failed
@@ -208,7 +207,7 @@ fn serve_table(unmixer: Unmixer, decimals: Decimals?) -> Bool {
     }
 
     invariant all_unmixed
-      == every tables.answer(_, _, _, _) returned given { given.status is :unmixed }
+      == every tables.answer(_, _, _, _, _, _) returned given { given.status is :unmixed }
 
     next = input.read_line() catch e { fail StreamError.read_failed(e) }
     line = next else return all_unmixed
@@ -216,7 +215,14 @@ fn serve_table(unmixer: Unmixer, decimals: Decimals?) -> Bool {
     if rows.is_blank(line) { continue }
 
     written = if known_header is some(header) {
-      answer = tables.answer(unmixer, header, line_number, line)
+      kind = header.kind_of(line)
+      match kind {
+        :row => {}
+        :same_header => different_line = none
+        :different_header => different_line = line_number
+      }
+
+      answer = tables.answer(unmixer, header, line_number, line, kind, different_line)
       if answer.status is not :unmixed { all_unmixed = false }
       rows.join(tables.answer_cells(answer, header.copied_cells(line), unmixer.names, decimals))
     } else {

@@ -49,6 +49,11 @@ pub fn split(line: [u8]) -> Row {
   Row { cells, is_broken: false, has_unquoted_cr }
 }
 
+// The first of `split`'s cells. This is quicker, since it seldom has to look past the first comma.
+pub fn first_cell(line: [u8]) -> List<u8>? {
+  split(line[..line.find_or_end(',')]).cells.first() else split(line).cells.first()
+}
+
 pub spec fn in_quotes(cell: [u8]) -> [u8] { ['"'] + with_doubled_quotes(cell) + ['"'] }
 
 pub spec fn with_doubled_quotes(cell: [u8]) -> [u8] {

@@ -53,3 +53,8 @@ test "any cell may be quoted" (cells: Cells) {
   line = texts_of(cells).map(text => `"` + text.replace(`"`, `""`) + `"`).join(",")
   expect split(line) == row_of(texts_of(cells))
 }
+
+test "the first cell is the same as when the whole line is split" (pieces: List<Piece>) {
+  line = pieces.map(piece => piece.text).join("")
+  expect first_cell(line) == split(line).cells.first()
+}

@@ -2,26 +2,44 @@
 
 import json { Json }
 import ./answers { Answer }
-import ./headers { Header }
+import ./headers { Header, LineKind }
 import ./percents { Decimals, Hundredths, Tenths, Whole }
 import ./solver { EndMembers }
 import ./unmixer { Unmixer }
 
-pub fn answer(unmixer: Unmixer, header: Header, line_number: Int, line: [u8]) -> Answer {
+// A line's name is among its copied cells, so a refusal doesn't need it.
+fn refusal(line_number: Int, reason: Str) -> Answer {
+  Answer { line: line_number, grab: none, status: :refused, reason }
+}
+
+// `different_line` is the line number of the last header so far, if that differs from the first.
+pub fn answer(
+  unmixer: Unmixer,
+  header: Header,
+  line_number: Int,
+  line: [u8],
+  kind: LineKind,
+  different_line: Int?,
+) -> Answer {
   claim result.is_well_formed() and result.reports_outcome(unmixer.names)
   claim result.line == line_number
 
   // The proportions speak for all of a row's grains.
   claim if result.status is :unmixed { header.leaves_no_grains_out(line) }
 
+  // Only the header's own rows are read by it, and any other line is refused.
+  claim if kind is :row and different_line is none {
+    Header.grab_in.calls.size == 1 and (Header.grab_in failed _ or Unmixer.unmix called)
+  } else {
+    Header.grab_in never called and result.status is :refused
+  }
+
   // A row that can't be read is refused. Any other has the status that its own grab earned.
-  claim Header.grab_in.calls.size == 1
   claim before Header.grab_in(by, read) { identical(by, header) and read == line }
   claim every Header.grab_in(_, _) failed e {
     result.status is :refused and result.reason == e.reason
   }
 
-  claim Header.grab_in failed _ or Unmixer.unmix called
   claim before Unmixer.unmix(_, unmixed) {
     any Header.grab_in(_, _) returned grab { identical(unmixed, grab) }
   }
@@ -37,11 +55,12 @@ pub fn answer(unmixer: Unmixer, header: Header, line_number: Int, line: [u8]) ->
     }
   }
 
-  // The row's name is among its copied cells, so a refusal doesn't need it.
-  grab = header.grab_in(line) catch e {
-    return Answer { line: line_number, grab: none, status: :refused, reason: e.reason }
+  if kind is not :row { return refusal(line_number, "it's another header") }
+  if different_line is some(number) {
+    return refusal(line_number, "it's under a different header (line {number})")
   }
 
+  grab = header.grab_in(line) catch e { return refusal(line_number, e.reason) }
   answers.answer_grab(unmixer, line_number, grab)
 }
 

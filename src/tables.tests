@@ -11,7 +11,7 @@ fn boat_header() -> Header { Header.read("grab,1,2,3,4,boat") }
 
 fn cells_for(unmixer: Unmixer, line: [u8], decimals: Decimals? = none) -> List<Text> {
   header = boat_header()
-  given = answer(unmixer, header, 7, line)
+  given = answer(unmixer, header, 7, line, :row, none)
   answer_cells(given, header.copied_cells(line), unmixer.names, decimals)
 }
 
@@ -58,7 +58,8 @@ test "a row gets the answer that its grab gets as JSON" (
   listed = amounts.map(amount => amount.text).join(",")
   row = "G1,{listed},{extra?.text else ""}"
   object = `{"grab":"G1","edges":[` + edges + `],"amounts":[` + row[3..].trim_suffix(",") + "]}"
-  expect answer(unmixer, Header.read("grab,{edges}"), 7, row) == answers.answer(unmixer, 7, object)
+  expect answer(unmixer, Header.read("grab,{edges}"), 7, row, :row, none)
+    == answers.answer(unmixer, 7, object)
 }
 
 test "a damaged row gets a whole row that reads back, and never troubles the solver" (
