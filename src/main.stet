@@ -125,6 +125,12 @@ spec fn is_table_caught_up() -> Bool {
     and io.write_stdout never failed
 }
 
+// The last header that has been recognized so far differs from the first.
+spec fn is_under_different_header() -> Bool {
+  Header.kind_of.calls.last_where(call => call.result is not some(:row))?.result
+    is some(:different_header)
+}
+
 // Like `serve`, for a table. Its first line that isn't blank is answered with the answers' header.
 fn serve_table(unmixer: Unmixer, decimals: Decimals?) -> Bool {
   // A row is answered before the next is read, so the answers are in order.
@@ -153,6 +159,20 @@ fn serve_table(unmixer: Unmixer, decimals: Decimals?) -> Bool {
       and (last Header.read returned first and identical(header, first))
       and not is_blank_row(line)
       and number == io.Reader.read_line.calls.size
+  }
+
+  // Each of those lines is checked for being a header. A row is only kept from the solver by a
+  // header that differs from the first, and is never unmixed under one.
+  claim before tables.answer(_, header, _, line, kind, different_line) {
+    (last Header.kind_of(by, read) returned found and found == kind and read == line)
+      and identical(by, header)
+      and (different_line is not none) == is_under_different_header()
+  }
+
+  claim before io.write_stdout(_) {
+    if last tables.answer returned given and given.status is :unmixed {
+      last Header.kind_of returned :row and not is_under_different_header()
+    }
   }
 
   // What's written for the header is the answers' header, after any byte order mark.
@@ -202,6 +222,7 @@ fn serve_table(unmixer: Unmixer, decimals: Decimals?) -> Bool {
     invariant is_table_caught_up() and io.Reader.read_line never failed
     invariant line_number == io.Reader.read_line.calls.size
     invariant (known_header is none) == (rows_to_answer() == 0)
+    invariant (different_line is not none) == is_under_different_header()
     invariant if known_header is some(header) {
       last Header.read returned first and identical(header, first)
     }
