@@ -461,6 +461,26 @@ test "a table with no rows gets just a header" with scenarios {
   expect_table("two", "\ngrab,2,16,63,500,2000\n,,,,,\n", 0, stdout)
 }
 
+const no_rows_message =
+  "unmix: the table has no rows, and its header's edges aren't the file's. Is the header missing?\n"
+
+test "a lone row is taken as a header, but doesn't pass for a success" with scenarios {
+  stdout = lines(["line,NS-041,,{shelf_results}"])
+  with_tool(() => {
+    expect run_command("--table testdata/shelf.txt", input: "NS-041,12,15,19,17,24,13,\n\n")
+      == CommandResult { exit_code: 1, stdout, stderr: no_rows_message }
+  })
+}
+
+test "another header doesn't count as a row" with scenarios {
+  input = "NS-041,12,15,19,17,24,13,\n".repeat(2)
+  stdout = lines(["line,NS-041,,{shelf_results}", "2,NS-041,,refused,,,,,,it's another header"])
+  with_tool(() => {
+    expect run_command("--table testdata/shelf.txt", input: input)
+      == CommandResult { exit_code: 1, stdout, stderr: no_rows_message }
+  })
+}
+
 test "a blank table gets nothing" with scenarios {
   expect_table("two", each("", "\u{feff}") + each("", "\n , ,\r\n"), 0, "")
 }
