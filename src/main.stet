@@ -212,6 +212,11 @@ fn serve_table(unmixer: Unmixer, decimals: Decimals?) -> Bool {
     result == every tables.answer(_, _, _, _, _, _) returned given { given.status is :unmixed }
   }
 
+  // A line that was taken as the header, and may be a grab, never goes unnoticed.
+  claim if succeeds and result {
+    every Header.read(_) returned header { header.edges == unmixer.edges }
+  }
+
   claim never uses Stdout except [io.write_stdout]
   claim never uses Stdin except [io.stdin, io.Reader.fill, io.Reader.read_line]
 

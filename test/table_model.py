@@ -110,16 +110,16 @@ def proportions(answer, decimals):
 
 
 def model(table, decimals):
-    """Returns the exit code and the output."""
+    """Returns the exit code, the output, and whether standard error mentions the header."""
     numbered = enumerate(re.split(b"\r?\n", table.removeprefix(MARK)), start=1)
     lines = [(number, line) for number, line in numbered if line.strip(b", \t\r\f")]
     if not lines:
-        return 0, b""
+        return 0, b"", False
     _, header = lines.pop(0)
     headings, fault = read(header)
     edge_columns = [column for column in range(1, len(headings)) if is_number(headings[column])]
     if fault or has_lone_cr(header) or len(edge_columns) < 2:
-        return 2, b""
+        return 2, b"", True
 
     def copied(cells):
         return [cell for column, cell in enumerate((cells + [""] * len(headings))[:len(headings)])
@@ -137,7 +137,10 @@ def model(table, decimals):
         code |= answer["status"] != "unmixed"
         output += written([str(number), *copied(read(line)[0]), answer["status"], *proportions(answer, decimals),
                            *(answer.get(measure, "") for measure in measures)])
-    return code, output
+    has_rows = any(grab != "it's another header" for grab in grabs)
+    if not has_rows and [float(headings[column]) for column in edge_columns] != [1, 2, 4, 8]:
+        return 1, output, True
+    return code, output, False
 
 
 def junk():
@@ -192,7 +195,7 @@ def random_table():
     lines = [rng.choice([b"", b", ,\t"]) for _ in range(rng.randrange(3))]
     lines.append(b",".join(spelled(heading) for heading, _ in columns))
     is_joined = rng.random() < 0.4
-    for _ in range(40):
+    for _ in range(40 if rng.random() < 0.8 else rng.randrange(2)):
         while is_joined and rng.random() < 0.2:
             lines.append(another_header([heading for heading, _ in columns]))
         lines.append(junk() if rng.random() < 0.1 else b",".join(spelled(cell()) for _, cell in columns))
@@ -202,18 +205,17 @@ def random_table():
 
 
 seen = b""
-for _ in range(250):
+for _ in range(300):
     table = random_table()
     result = run(table, "--table")
-    assert (result.returncode, result.stdout) == model(table, None), (table, result)
-    assert (b"header" in result.stderr) == (result.returncode == 2), result
+    assert (result.returncode, result.stdout, b"header" in result.stderr) == model(table, None), (table, result)
     seen += result.stdout + result.stderr
 
     decimals = rng.randrange(3)
     result = run(table, "--table", "--percent", str(decimals))
-    assert (result.returncode, result.stdout) == model(table, decimals), (table, result)
+    assert (result.returncode, result.stdout, b"header" in result.stderr) == model(table, decimals), (table, result)
 
 for words in ["unmixed", "UTF-8", "broken", "1 cell,", "cells,", "blank", "a number", "negative", "zero", "its sizes",
               "4 amounts", "edges, and the file", "table's header", "lone carriage return", "an amount under",
-              "another header", "different header"]:
+              "another header", "different header", "no rows"]:
     assert words.encode() in seen, f"no table had an answer with {words!r}"
