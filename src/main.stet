@@ -23,7 +23,7 @@ Options is cli.Cli {
   file as "END_MEMBERS", is_table as "--table", decimals as "--percent D"
 }
 
-type StreamError = read_failed(io.Error) | write_failed(io.Error) | bad_header(Text)
+type StreamError = read_failed(io.Error) | write_failed(io.Error) | bad_header(Text) | lone_header
 
 spec fn is_blank(line: [u8]) -> Bool {
   every byte in line { byte is ' ' | '\t' | '\n' | '\r' | 0x0c }
@@ -135,7 +135,7 @@ spec fn is_under_different_header() -> Bool {
 fn serve_table(unmixer: Unmixer, decimals: Decimals?) -> Bool {
   // A row is answered before the next is read, so the answers are in order.
   claim before io.Reader.read_line(_, _) { is_table_caught_up() }
-  claim if succeeds {
+  claim if succeeds or fails :lone_header {
     is_table_caught_up() and last io.Reader.read_line returned none
   }
 
@@ -143,7 +143,15 @@ fn serve_table(unmixer: Unmixer, decimals: Decimals?) -> Bool {
     == (starts_with_mark failed _
       or io.Reader.read_line failed _
       or Header.read failed _
-      or io.write_stdout failed _)
+      or io.write_stdout failed _
+      or fails :lone_header)
+
+  // That's a table that ends with no rows, and whose edges aren't the file's.
+  claim (fails :lone_header)
+    == (last io.Reader.read_line returned none
+      and not Header.kind_of returned :row
+      and last Header.read returned header
+      and header.edges != unmixer.edges)
 
   // Nothing is printed for a bad header.
   claim (fails :bad_header(_)) == (Header.read failed _)
@@ -213,37 +221,42 @@ fn serve_table(unmixer: Unmixer, decimals: Decimals?) -> Bool {
   }
 
   // A line that was taken as the header, and may be a grab, never goes unnoticed.
-  claim if succeeds and result {
-    every Header.read(_) returned header { header.edges == unmixer.edges }
+  claim if succeeds and result and last Header.read returned header {
+    header.edges == unmixer.edges
   }
 
   claim never uses Stdout except [io.write_stdout]
   claim never uses Stdin except [io.stdin, io.Reader.fill, io.Reader.read_line]
 
   var input = io.stdin(), line_number = 0, all_unmixed = true, known_header: Header? = none
-  var different_line: Int? = none
+  var different_line: Int? = none, has_rows = false
   has_mark = starts_with_mark(edit input) catch e { fail StreamError.read_failed(e) }
   loop {
     invariant is_table_caught_up() and io.Reader.read_line never failed
     invariant line_number == io.Reader.read_line.calls.size
     invariant (known_header is none) == (rows_to_answer() == 0)
     invariant (different_line is not none) == is_under_different_header()
+    invariant has_rows == Header.kind_of returned :row
     invariant if known_header is some(header) {
       last Header.read returned first and identical(header, first)
+    }
+
+    invariant if has_rows and all_unmixed {
+      known_header is some(header) and header.edges == unmixer.edges
     }
 
     invariant all_unmixed
       == every tables.answer(_, _, _, _, _, _) returned given { given.status is :unmixed }
 
     next = input.read_line() catch e { fail StreamError.read_failed(e) }
-    line = next else return all_unmixed
+    line = next else break
     line_number += 1
     if rows.is_blank(line) { continue }
 
     written = if known_header is some(header) {
       kind = header.kind_of(line)
       match kind {
-        :row => {}
+        :row => has_rows = true
         :same_header => different_line = none
         :different_header => different_line = line_number
       }
@@ -260,6 +273,13 @@ fn serve_table(unmixer: Unmixer, decimals: Decimals?) -> Bool {
 
     io.write_stdout(written + ['\n']) catch e { fail StreamError.write_failed(e) }
   }
+
+  // Wrong edges are otherwise reported in each row's answer.
+  if not has_rows and known_header is some(header) and header.edges != unmixer.edges {
+    fail StreamError.lone_header
+  }
+
+  all_unmixed
 }
 
 // In `unmix --percent FILE`, cli takes the file as D, and would only say that the file is missing.
@@ -293,7 +313,11 @@ fn main() -> u8 {
 
   claim if serve failed _ { result == 3 }
   claim every serve_table(_, _) failed e {
-    result == if e is :bad_header(_) { 2 } else { 3 }
+    result == match e {
+      :lone_header => 1
+      :bad_header(_) => 2
+      :read_failed(_) | :write_failed(_) => 3
+    }
   }
 
   claim if Unmixer.open failed _ {
@@ -319,6 +343,8 @@ fn main() -> u8 {
     return match failure {
       :bad_header(reason) =>
         io.report(2, "unmix: can't use the table's header: {system.unquoted_line(reason)}")
+      :lone_header =>
+        io.report(1, "unmix: the table has no rows, and its header's edges aren't the file's")
       :read_failed(e) => io.report(3, "unmix: can't read the grabs: {e}")
       :write_failed(e) => io.report(3, "unmix: an answer was lost: {e}")
     }

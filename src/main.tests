@@ -461,8 +461,13 @@ test "a table with no rows gets just a header" with scenarios {
   expect_table("two", "\ngrab,2,16,63,500,2000\n,,,,,\n", 0, stdout)
 }
 
-const no_rows_message =
-  "unmix: the table has no rows, and its header's edges aren't the file's. Is the header missing?\n"
+test "with no rows, a header's edges still only have to be the same numbers as the file's"
+    with scenarios {
+  stdout = "line,grab,status,löss_ppm,gravel_ppm,residual,unexplained,reason\n"
+  expect_table("windows_phi", "grab,4.0,-0,-15e-1\n", 0, stdout)
+}
+
+const no_rows_message = "unmix: the table has no rows, and its header's edges aren't the file's\n"
 
 test "a lone row is taken as a header, but doesn't pass for a success" with scenarios {
   stdout = lines(["line,NS-041,,{shelf_results}"])

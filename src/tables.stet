@@ -24,8 +24,9 @@ pub fn answer(
   claim result.is_well_formed() and result.reports_outcome(unmixer.names)
   claim result.line == line_number
 
-  // The proportions speak for all of a row's grains.
+  // The proportions speak for all of a row's grains, in the file's bins.
   claim if result.status is :unmixed { header.leaves_no_grains_out(line) }
+  claim if result.status is :unmixed { header.edges == unmixer.edges }
 
   // Only the header's own rows are read by it, and any other line is refused.
   claim if kind is :row and different_line is none {
