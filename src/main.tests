@@ -79,6 +79,18 @@ test "a bin that has less in the grab than in the fit adds nothing to what's une
   })
 }
 
+test "a grab that's only in the faint tail of a curve is unmixed" with scenarios {
+  input = lines([`{"grab":"gravel","edges":[0.5,4,63,250,2000,4000],"amounts":[0,0,0,0,100]}`])
+  stdout = lines([
+    `{"line":1,"grab":"gravel","status":"unmixed","ppm":{"mud":0,"sand":1000000},`
+      + `"residual":1,"unexplained":1000000}`,
+  ])
+  with_tool(() => {
+    expect run_command("testdata/faint_tail.txt", input: input)
+      == CommandResult { exit_code: 0, stdout }
+  })
+}
+
 test "a refused grab is named, and the service goes on" with scenarios {
   input = lines([
     `{"grab":"G1","edges":[1,2,3.5,4],"amounts":[1,1,2]}`,

@@ -35,6 +35,24 @@ test "a grab that barely overlaps the end members is still unmixed" {
     and mix.shares == [909_091, 90_909]
 }
 
+fn expect_unmixed_or_no_overlap(path: Path, amounts: [F64]) {
+  unmixer = Unmixer.open(path)
+  outcome = unmixer.unmix(Grab { name: "G1", edges: unmixer.edges, amounts })
+  if outcome is :unmixed(mix) {
+    expect mix.unexplained == 1_000_000
+  } else {
+    expect outcome == :refused("no end member has grains of its sizes")
+  }
+}
+
+test "a grab isn't failed if its overlap is so small that every weight vanishes" {
+  expect_unmixed_or_no_overlap("testdata/vanishing_tail.txt", [0.0, 0.0, 0.0, 0.0, 100.0])
+}
+
+test "a grab isn't failed if its overlap is so small that the fit never settles" {
+  expect_unmixed_or_no_overlap("testdata/circling.txt", [5e-324, 0.0, 5e-324, 5e-324, 1.0])
+}
+
 test "a solver that gives up, is late or misses an end member fails only that grab" {
   unmixer = gap()
   Solver.fit.answer_next(
