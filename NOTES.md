@@ -29,6 +29,8 @@
     code.
 14. No row is unmixed if it has grains under an open-ended heading, or if the last recognized header
     before it differs from the first.
+15. While the library neither crashes nor hangs, a grab is never failed for how little it overlaps
+    the end members.
 
 ## Other rules
 - The fit isn't held to a sum of one. Its weights are scaled to proportions afterward, and the

@@ -157,16 +157,29 @@ static int move_toward_trial(workspace *w) {
   return 1;
 }
 
+/* A member can be in the mix with no weight, if its overlap was too small to survive a rotation. */
+static int has_weight(const workspace *w) {
+  size_t i;
+
+  for (i = 0; i < w->in_mix; i++) {
+    if (w->weights[w->order[i]] > 0) return 1;
+  }
+  return 0;
+}
+
 static emfit_status find_weights(workspace *w) {
   double negligible = negligible_gain(w);
   size_t steps = 0;
 
   while (add_best_member(w, negligible)) {
-    if (++steps > STEPS_PER_MEMBER * w->members) return EMFIT_NOT_CONVERGED;
+    if (++steps > STEPS_PER_MEMBER * w->members) {
+      /* Below DBL_MIN, rounding stops shrinking with the overlap, and can pass for a gain. */
+      return negligible < DBL_MIN ? EMFIT_NO_OVERLAP : EMFIT_NOT_CONVERGED;
+    }
     do solve_triangle(w);
     while (move_toward_trial(w));
   }
-  return w->in_mix > 0 ? EMFIT_OK : EMFIT_NO_OVERLAP;
+  return has_weight(w) ? EMFIT_OK : EMFIT_NO_OVERLAP;
 }
 
 static void measure_fit(const emfit_set *set, const double *target, const double *weights,
