@@ -128,6 +128,23 @@ test "a null is refused with no advice for programmers" with scenarios {
   })
 }
 
+test "a NaN or an Infinity is refused with no advice to send something else" with scenarios {
+  input = lines([
+    `{"grab":"A","edges":[0.5,4,16,63,125,250,500],"amounts":[12,NaN,19,17,24,13]}`,
+    `{"grab":"B","edges":[0.5,4,16,63,125,250,Infinity],"amounts":[12,15,19,17,24,13]}`,
+    `{"grab":"C","depth":NaN,"edges":[0.5,4,16,63,125,250,500],"amounts":[12,15,19,17,24,13]}`,
+  ])
+  fault = "must be JSON, which doesn't allow NaN or Infinity, but has one at byte"
+  stdout = lines([
+    `{"line":1,"grab":"A","status":"refused","reason":"` + fault + ` 60"}`,
+    `{"line":2,"grab":"B","status":"refused","reason":"` + fault + ` 41"}`,
+    `{"line":3,"grab":"C","status":"refused","reason":"` + fault + ` 20"}`,
+  ])
+  with_tool(() => {
+    expect run_command("testdata/shelf.txt", input: input) == CommandResult { exit_code: 1, stdout }
+  })
+}
+
 table Line | text: Str {
   empty    | ""
   blank    | " \t\r"
