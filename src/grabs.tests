@@ -88,6 +88,44 @@ test "a value of the wrong kind is refused with where it is and what's wrong, an
   panic("the grab was read")
 }
 
+// Every reason that a sender may be given for a line, without its place or its numbers.
+const plain_faults = [
+  "appears twice",
+  "can't be blank",
+  "is needed",
+  "is null",
+  "is out of range",
+  "must be a finite number",
+  "must be a list",
+  "must be a number",
+  "must be a string",
+  "must be an object",
+  "must be JSON in UTF-",
+  "must be JSON, but ends too soon",
+  "must be JSON, but has a syntax error at byte ",
+  "must be JSON, but is empty",
+  "must be JSON, which doesn't allow comments, but has a '/' at byte ",
+  "must be JSON, which doesn't allow NaN or Infinity, but has one at byte ",
+]
+
+// std writes its reasons for programmers, so any that hasn't been read and listed above is suspect.
+test "whatever is wrong with a line, its reason says that and gives no advice" (
+  place: Place?,
+  value: Value,
+  damage: (u8, u8?)?,
+) {
+  var line = (place?.line else "_").bytes.replace("_", value.json)
+  if damage is some((position, byte)) {
+    at = Int(position) % line.size
+    if byte is some(replacement) { line[at] = replacement } else { line.truncate(at) }
+  }
+
+  _ = Grab.read(line) catch e {
+    fault = e.reason.cut_text(`": `).1 else e.reason
+    expect plain_faults.has(fault.bytes.filter(byte => not byte.is_digit()).utf8_lossy())
+  }
+}
+
 test "a grab needs a name" {
   name = each("", `"grab":" ",`, `"grab":7,`)
   expect Grab.read("\{" + name + `"edges":[1,2],"amounts":[1]}`) fails Unreadable { .. }
