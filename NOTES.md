@@ -52,7 +52,7 @@
   field, but doesn't hide its name. A line that's cut short has no name, and a name has to be a
   string.
 - A null in place of a grab's name, edges or amounts, or among them, is refused with only its place,
-  as in `"edges": is null`.
+  as in `"edges": is null`. Nor does the reason for a NaN or an Infinity say what to send instead.
 - A grab that repeats `grab`, `edges` or `amounts` is refused, by its last name.
 - Blank lines get no answer, but count in line numbers. A grab's other JSON fields are ignored, and
   grabs may share a name.

@@ -22,15 +22,16 @@ fn name_in(line: [u8]) -> Text? {
   document.at("grab").as_text()
 }
 
-// std follows "is null" with advice on how to declare a list, which the sender can't act on.
-fn without_advice(take e: json.Error) -> json.Error {
+// std gives advice that the sender can't act on: how to declare a list that's null, and what to
+// send in place of a NaN.
+fn without_advice(take e: json.Error) -> Text {
   if e.reason.unquoted().starts_with("is null") { e.reason = "is null" }
-  e
+  "{e}".replace(" (send null or a string)", "")
 }
 
 pub fn Grab.read(line: [u8]) -> Grab {
   json.parse_with(line, parse_options).root().decode<Grab>(accepts_non_finite: false) catch e {
-    fail Unreadable { name: name_in(line), reason: "{without_advice(e)}" }
+    fail Unreadable { name: name_in(line), reason: without_advice(e) }
   }
 }
 

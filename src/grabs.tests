@@ -122,7 +122,10 @@ test "whatever is wrong with a line, its reason says that and gives no advice" (
 
   _ = Grab.read(line) catch e {
     fault = e.reason.cut_text(`": `).1 else e.reason
-    expect plain_faults.has(fault.bytes.filter(byte => not byte.is_digit()).utf8_lossy())
+    words = fault.bytes.filter(byte => not byte.is_digit()).utf8_lossy()
+
+    // If the damage is an LF, std gives a line and a column in place of a byte.
+    expect plain_faults.has(words.replace("line , column ", "byte "))
   }
 }
 
