@@ -69,10 +69,10 @@
 - A table's numbers are written as in the end-member file, and may be quoted. Only spaces are
   ignored around them, and not tabs. One that's too large for a float isn't a number.
 - Anything but spaces under the last edge, even 0, counts as one more amount.
-- A header that has such a CR, isn't UTF-8, has a broken cell or has fewer than two edges prints
-  nothing, and exits with 2. The first of those is reported, and the end-member file's faults come
-  before them. Wrong edges only get each row refused, or if there's none, an exit code of 1. A later
-  header doesn't count as a row, but a line under it does.
+- A first header that has such a CR, isn't UTF-8, has a broken cell or has fewer than two edges
+  prints nothing, and exits with 2. The first of those is reported, and the end-member file's faults
+  come before them. Wrong edges only get each row refused.
+- A table that has only headers counts as having no rows. A row under a different header counts.
 - A later line that starts with the first heading, and has a broken cell, is a different header.
   Headers are compared byte for byte once they're unquoted, so `4` and `4.0` differ.
 - A line is refused for the first of these: it's another header, it's under a different header, it
