@@ -657,3 +657,144 @@ test "nothing is printed unless --percent is given 0, 1 or 2" with scenarios {
     expect ended.exit_code == 2 and ended.stdout == "" and ended.stderr.contains("--percent")
   })
 }
+
+test "percentages sum to 100 where the nearest wouldn't, and a tie goes to the earlier"
+    with scenarios {
+  expect_answers(
+    "--percent 0 testdata/three.txt",
+    [
+      `{"grab":"thirds","edges":[1,2,3,4,5],"amounts":[1,1,1,0]}`,
+      `{"grab":"half","edges":[1,2,3,4,5],"amounts":[1,7,0,0]}`,
+      `{"grab":"later half","edges":[1,2,3,4,5],"amounts":[0,7,1,0]}`,
+      `{"grab":"over","edges":[1,2,3,4,5],"amounts":[207,306,487,0]}`,
+    ],
+    0,
+    [
+      `{"line":1,"grab":"thirds","status":"unmixed","percent":{"clay":34,"silt":33,"sand":33},`
+        + `"residual":0,"unexplained":0}`,
+      `{"line":2,"grab":"half","status":"unmixed","percent":{"clay":13,"silt":87,"sand":0},`
+        + `"residual":0,"unexplained":0}`,
+      `{"line":3,"grab":"later half","status":"unmixed","percent":{"clay":0,"silt":88,"sand":12},`
+        + `"residual":0,"unexplained":0}`,
+      `{"line":4,"grab":"over","status":"unmixed","percent":{"clay":21,"silt":30,"sand":49},`
+        + `"residual":0,"unexplained":0}`,
+    ],
+  )
+}
+
+test "the last --percent is read, and applies to joined tables with open-ended bins"
+    with scenarios {
+  expect_answers(
+    "--percent 2 --table --percent 1 testdata/three.txt",
+    [
+      "grab,1,2,3,4,5,>5,pan",
+      "A,1,1,1,0,,1e-999,7",
+      "B,1,1,1,0,,2,0",
+      "grab,1,2,3,4,5,>5,pan",
+      "C,1,0,1,2,,,",
+      "grab,1.0,2,3,4,5,>5,pan",
+      "D,1,0,1,2,,2,",
+    ],
+    1,
+    [
+      "line,grab,>5,pan,status,clay_percent,silt_percent,sand_percent,residual,unexplained,reason",
+      "2,A,1e-999,7,unmixed,33.4,33.3,33.3,0,0,",
+      "3,B,2,0,refused,,,,,,its bins don't match: it has an amount under >5",
+      "4,grab,>5,pan,refused,,,,,,it's another header",
+      "5,C,,,unmixed,50.0,0.0,50.0,0.5,500000,",
+      "6,grab,>5,pan,refused,,,,,,it's another header",
+      "7,D,2,,refused,,,,,,it's under a different header (line 6)",
+    ],
+  )
+}
+
+test "a line of commas isn't blank in JSON, and no line affects another" with scenarios {
+  sent: List<Str> = [
+    "\r",
+    `{"depth":40,"amounts":[2,1,1,0],"note":"a","note":"b","edges":[1.0,2,3e0,4,5],"grab":"A"}`
+      + "\r",
+    " \t",
+    ",,,",
+    `{"grab":"B","edges":[1,2,3,4,5],"amo`,
+    `{"grab":"C","edges":[1,2,3,4],"amounts":[1,1,1]}`,
+    `{"grab":"D","edges":[1,2,3,4,5],"amounts":[1,-1,1,0]}`,
+    `{"grab":"E","edges":[1,2,3,4,5],"amounts":[0,0,0,0]}`,
+    `{"grab":"A","edges":[1,2,3,4,5],"amounts":[0,0,3,0]}`,
+  ]
+  stdout = lines([
+    `{"line":2,"grab":"A","status":"unmixed","ppm":{"clay":500000,"silt":250000,"sand":250000},`
+      + `"residual":0,"unexplained":0}`,
+    `{"line":4,"status":"refused","reason":"must be JSON, but has a syntax error at byte 0"}`,
+    `{"line":5,"status":"refused","reason":"must be JSON, but ends too soon"}`,
+    `{"line":6,"grab":"C","status":"refused",`
+      + `"reason":"its bins don't match: it has 4 edges, and the file has 5"}`,
+    `{"line":7,"grab":"D","status":"refused","reason":"amount 2 is negative"}`,
+    `{"line":8,"grab":"E","status":"refused","reason":"all of its amounts are zero"}`,
+    `{"line":9,"grab":"A","status":"unmixed","ppm":{"clay":0,"silt":0,"sand":1000000},`
+      + `"residual":0,"unexplained":0}`,
+  ])
+  with_tool(() => {
+    expect run_command("testdata/three.txt", input: sent.join("\n"))
+      == CommandResult { exit_code: 1, stdout }
+  })
+}
+
+test "falling edges have to be sent in the file's order" with scenarios {
+  expect_answers(
+    "testdata/commented_phi.txt",
+    [
+      `{"grab":"A","edges":[4,0,-1.5],"amounts":[3,1]}`,
+      `{"grab":"B","edges":[-1.5,0,4],"amounts":[1,3]}`,
+    ],
+    1,
+    [
+      `{"line":1,"grab":"A","status":"unmixed","ppm":{"löss":750000,"gravel":250000},`
+        + `"residual":0,"unexplained":0}`,
+      `{"line":2,"grab":"B","status":"refused",`
+        + `"reason":"its bins don't match: edge 1 is -1.5, and the file's is 4"}`,
+    ],
+  )
+}
+
+test "a repeated name is reported before a copied curve or a bad header" with scenarios {
+  stderr = "unmix: testdata/bad/copy_then_repeated.txt: line 4: the name is already in use\n"
+  with_tool(() => {
+    expect run_command("--table testdata/bad/copy_then_repeated.txt", input: "grab;1;2;3\n")
+      == CommandResult { exit_code: 2, stderr }
+  })
+}
+
+test "with no rows, it's the first header's edges that have to be the file's" with scenarios {
+  stdout = lines([
+    "line,grab,status,clay_ppm,silt_ppm,sand_ppm,residual,unexplained,reason",
+    "2,grab,refused,,,,,,it's another header",
+  ])
+  with_tool(() => {
+    expect run_command("--table testdata/three.txt", input: "grab,1,2,3,4,6\ngrab,1,2,3,4,5\n")
+      == CommandResult { exit_code: 1, stdout, stderr: no_rows_message }
+  })
+}
+
+test "a byte order mark after a blank export is part of the first heading" with scenarios {
+  expect_answers(
+    "--table testdata/three.txt",
+    [
+      "\u{feff}\r",
+      "\u{feff}grab,1,2,3,4,5,boat",
+      "A,1,0,1,0,,Tern",
+      "\u{feff}grab,1,2,3,4,5,\"boat",
+      "B,1,0,1,0,,Tern",
+      "\u{feff}grab,1,2,3,4,5,boat",
+      "C,0,1,0,0,,Skua",
+    ],
+    1,
+    [
+      "\u{feff}line,\u{feff}grab,boat,status,clay_ppm,silt_ppm,sand_ppm,residual,unexplained,reason",
+      "3,A,Tern,unmixed,500000,0,500000,0,0,",
+      "4,\u{feff}grab,,refused,,,,,,it's another header",
+      "5,B,Tern,refused,,,,,,it's under a different header (line 4)",
+      "6,\u{feff}grab,boat,refused,,,,,,it's another header",
+      "7,C,Skua,unmixed,0,1000000,0,0,0,",
+    ],
+  )
+}
