@@ -9,7 +9,7 @@ import ./answers
 import ./headers { Header, byte_order_mark }
 import ./percents { Decimals, Hundredths, Tenths, Whole }
 import ./rows
-import ./tables
+import ./tables { Table }
 import ./unmixer { Unmixer }
 
 // Unmixes the grabs on standard input, one JSON object to a line, into the file's end members.
@@ -119,7 +119,7 @@ spec fn rows_to_answer() -> Int {
 // The first of those was read as the header, the rest were answered, and each had one line written.
 spec fn is_table_caught_up() -> Bool {
   Header.read.calls.size == min(rows_to_answer(), 1)
-    and Header.read.calls.size + tables.answer.calls.size == rows_to_answer()
+    and Header.read.calls.size + Table.answer.calls.size == rows_to_answer()
     and io.write_stdout.calls.size == rows_to_answer()
     and Header.read never failed
     and io.write_stdout never failed
@@ -162,23 +162,21 @@ fn serve_table(unmixer: Unmixer, decimals: Decimals?) -> Bool {
     (last io.Reader.read_line returned some(read) and line == read) and rows_to_answer() == 1
   }
 
-  claim before tables.answer(_, header, number, line, _, _) {
+  claim before Table.answer(answering, _, number, line) {
     (last io.Reader.read_line returned some(read) and line == read)
-      and (last Header.read returned first and identical(header, first))
+      and (last Header.read returned first and identical(answering.header, first))
       and not is_blank_row(line)
       and number == io.Reader.read_line.calls.size
   }
 
-  // Each of those lines is checked for being a header. A row is only kept from the solver by a
-  // header that differs from the first, and is never unmixed under one.
-  claim before tables.answer(_, header, _, line, kind, different_line) {
-    (last Header.kind_of(by, read) returned found and found == kind and read == line)
-      and identical(by, header)
-      and (different_line is not none) == is_under_different_header()
+  // A row is only kept from the solver by a header that differs from the first, and is never
+  // unmixed under one.
+  claim before Table.answer(answering, _, _, _) {
+    (answering.different_line is not none) == is_under_different_header()
   }
 
   claim before io.write_stdout(_) {
-    if last tables.answer returned given and given.status is :unmixed {
+    if last Table.answer returned given and given.status is :unmixed {
       last Header.kind_of returned :row and not is_under_different_header()
     }
   }
@@ -200,7 +198,7 @@ fn serve_table(unmixer: Unmixer, decimals: Decimals?) -> Bool {
     if rows_to_answer() > 1 {
       last io.Reader.read_line returned some(line)
         and last Header.read returned header
-        and last tables.answer returned given
+        and last Table.answer returned given
         and given.line == io.Reader.read_line.calls.size
         and written
           == rows.join(
@@ -217,7 +215,7 @@ fn serve_table(unmixer: Unmixer, decimals: Decimals?) -> Bool {
 
   // The result speaks for every row.
   claim if succeeds {
-    result == every tables.answer(_, _, _, _, _, _) returned given { given.status is :unmixed }
+    result == every Table.answer(_, _, _, _) returned given { given.status is :unmixed }
   }
 
   // A line that was taken as the header, and may be a grab, never goes unnoticed.
@@ -228,45 +226,37 @@ fn serve_table(unmixer: Unmixer, decimals: Decimals?) -> Bool {
   claim never uses Stdout except [io.write_stdout]
   claim never uses Stdin except [io.stdin, io.Reader.fill, io.Reader.read_line]
 
-  var input = io.stdin(), line_number = 0, all_unmixed = true, known_header: Header? = none
-  var different_line: Int? = none, has_rows = false
+  var input = io.stdin(), line_number = 0, all_unmixed = true, started: Table? = none
   has_mark = starts_with_mark(edit input) catch e { fail StreamError.read_failed(e) }
   loop {
     invariant is_table_caught_up() and io.Reader.read_line never failed
     invariant line_number == io.Reader.read_line.calls.size
-    invariant (known_header is none) == (rows_to_answer() == 0)
-    invariant (different_line is not none) == is_under_different_header()
-    invariant has_rows == Header.kind_of returned :row
-    invariant if known_header is some(header) {
-      last Header.read returned first and identical(header, first)
-    }
-
-    invariant if has_rows and all_unmixed {
-      known_header is some(header) and header.edges == unmixer.edges
+    invariant (started is none) == (rows_to_answer() == 0)
+    invariant if started is some(so_far) {
+      (last Header.read returned first and identical(so_far.header, first))
+        and (so_far.different_line is not none) == is_under_different_header()
+        and so_far.has_rows == Header.kind_of returned :row
+        and if so_far.has_rows and all_unmixed { so_far.header.edges == unmixer.edges }
+    } else {
+      Header.kind_of never called
     }
 
     invariant all_unmixed
-      == every tables.answer(_, _, _, _, _, _) returned given { given.status is :unmixed }
+      == every Table.answer(_, _, _, _) returned given { given.status is :unmixed }
 
     next = input.read_line() catch e { fail StreamError.read_failed(e) }
     line = next else break
     line_number += 1
     if rows.is_blank(line) { continue }
 
-    written = if known_header is some(header) {
-      kind = header.kind_of(line)
-      match kind {
-        :row => has_rows = true
-        :same_header => different_line = none
-        :different_header => different_line = line_number
-      }
-
-      answer = tables.answer(unmixer, header, line_number, line, kind, different_line)
+    written = if edit started is some(so_far) {
+      answer = so_far.answer(unmixer, line_number, line)
       if answer.status is not :unmixed { all_unmixed = false }
-      rows.join(tables.answer_cells(answer, header.copied_cells(line), unmixer.names, decimals))
+      copied = so_far.header.copied_cells(line)
+      rows.join(tables.answer_cells(answer, copied, unmixer.names, decimals))
     } else {
       header = Header.read(line) catch e { fail StreamError.bad_header(e.reason) }
-      known_header = header
+      started = Table(header)
       headings = rows.join(tables.headings(header.copied_cells(line), unmixer.names, decimals))
       if has_mark { concat([byte_order_mark, headings]) } else { headings }
     }
@@ -274,8 +264,7 @@ fn serve_table(unmixer: Unmixer, decimals: Decimals?) -> Bool {
     io.write_stdout(written + ['\n']) catch e { fail StreamError.write_failed(e) }
   }
 
-  // Wrong edges are otherwise reported in each row's answer.
-  if not has_rows and known_header is some(header) and header.edges != unmixer.edges {
+  if started is some(ended) and ended.has_unreported_edges(unmixer.edges) {
     fail StreamError.lone_header
   }
 

@@ -2,41 +2,52 @@
 
 import json { Json }
 import ./answers { Answer }
-import ./headers { Header, LineKind }
+import ./headers { Header }
 import ./percents { Decimals, Hundredths, Tenths, Whole }
 import ./solver { EndMembers }
 import ./unmixer { Unmixer }
+
+// A table whose header has been read. Others may be joined to it, each with a header of its own.
+pub type Table {
+  pub readonly header: Header,
+  pub readonly different_line: Int? = none,  // the last header's, if that differs from the first
+  pub readonly has_rows: Bool = false,
+}
+
+pub fn Table.new(take header: Header) -> Table { Table { header } }
+
+// Whether the header has other edges than these, and there's no row whose answer would say so.
+pub fn Table.has_unreported_edges(self, edges: [F64]) -> Bool {
+  not @has_rows and @header.edges != edges
+}
 
 // A line's name is among its copied cells, so a refusal doesn't need it.
 fn refusal(line_number: Int, reason: Str) -> Answer {
   Answer { line: line_number, grab: none, status: :refused, reason }
 }
 
-// `different_line` is the line number of the last header so far, if that differs from the first.
-pub fn answer(
-  unmixer: Unmixer,
-  header: Header,
-  line_number: Int,
-  line: [u8],
-  kind: LineKind,
-  different_line: Int?,
-) -> Answer {
+pub fn Table.answer(edit self, unmixer: Unmixer, line_number: Int, line: [u8]) -> Answer {
   claim result.is_well_formed() and result.reports_outcome(unmixer.names)
   claim result.line == line_number
 
   // The proportions speak for all of a row's grains, in the file's bins.
-  claim if result.status is :unmixed { header.leaves_no_grains_out(line) }
-  claim if result.status is :unmixed { header.edges == unmixer.edges }
+  claim if result.status is :unmixed { @header.leaves_no_grains_out(line) }
+  claim if result.status is :unmixed { @header.edges == unmixer.edges }
+
+  // Every line is checked for being another header, and the header stays the first one.
+  claim identical(@header, old @header) and Header.kind_of.calls.size == 1
+  claim before Header.kind_of(by, read) { identical(by, old @header) and read == line }
 
   // Only the header's own rows are read by it, and any other line is refused.
-  claim if kind is :row and different_line is none {
+  spec is_own_row = (old @header).kind_of(line) is :row and (old @different_line) is none
+  claim if is_own_row {
     Header.grab_in.calls.size == 1 and (Header.grab_in failed _ or Unmixer.unmix called)
   } else {
     Header.grab_in never called and result.status is :refused
   }
 
   // A row that can't be read is refused. Any other has the status that its own grab earned.
-  claim before Header.grab_in(by, read) { identical(by, header) and read == line }
+  claim before Header.grab_in(by, read) { identical(by, old @header) and read == line }
   claim every Header.grab_in(_, _) failed e {
     result.status is :refused and result.reason == e.reason
   }
@@ -56,12 +67,18 @@ pub fn answer(
     }
   }
 
-  if kind is not :row { return refusal(line_number, "it's another header") }
-  if different_line is some(number) {
+  kind = @header.kind_of(line)
+  if kind is not :row {
+    @different_line = if kind is :different_header { line_number } else { none }
+    return refusal(line_number, "it's another header")
+  }
+
+  @has_rows = true
+  if @different_line is some(number) {
     return refusal(line_number, "it's under a different header (line {number})")
   }
 
-  grab = header.grab_in(line) catch e { return refusal(line_number, e.reason) }
+  grab = @header.grab_in(line) catch e { return refusal(line_number, e.reason) }
   answers.answer_grab(unmixer, line_number, grab)
 }
 

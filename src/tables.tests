@@ -10,9 +10,9 @@ fn gap() -> Unmixer { Unmixer.open("testdata/gap.txt") }
 fn boat_header() -> Header { Header.read("grab,1,2,3,4,boat") }
 
 fn cells_for(unmixer: Unmixer, line: [u8], decimals: Decimals? = none) -> List<Text> {
-  header = boat_header()
-  given = answer(unmixer, header, 7, line, :row, none)
-  answer_cells(given, header.copied_cells(line), unmixer.names, decimals)
+  var boats = Table(boat_header())
+  given = boats.answer(unmixer, 7, line)
+  answer_cells(given, boats.header.copied_cells(line), unmixer.names, decimals)
 }
 
 test "the answers' header has the copied columns, and one for each end member" {
@@ -58,8 +58,8 @@ test "a row gets the answer that its grab gets as JSON" (
   listed = amounts.map(amount => amount.text).join(",")
   row = "G1,{listed},{extra?.text else ""}"
   object = `{"grab":"G1","edges":[` + edges + `],"amounts":[` + row[3..].trim_suffix(",") + "]}"
-  expect answer(unmixer, Header.read("grab,{edges}"), 7, row, :row, none)
-    == answers.answer(unmixer, 7, object)
+  var grabs = Table(Header.read("grab,{edges}"))
+  expect grabs.answer(unmixer, 7, row) == answers.answer(unmixer, 7, object)
 }
 
 test "a damaged row gets a whole row that reads back, and never troubles the solver" (
