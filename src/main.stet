@@ -23,7 +23,11 @@ Options is cli.Cli {
   file as "END_MEMBERS", is_table as "--table", decimals as "--percent D"
 }
 
-type StreamError = read_failed(io.Error) | write_failed(io.Error) | bad_header(Text) | lone_header
+type StreamError = read_failed(io.Error) | write_failed(io.Error) | bad_header(Text)
+
+// How things stand once all of the input has been answered. A lone header is a table that has no
+// rows, and whose edges aren't the file's.
+type Ending = all_unmixed | some_not_unmixed | lone_header
 
 spec fn is_blank(line: [u8]) -> Bool {
   every byte in line { byte is ' ' | '\t' | '\n' | '\r' | 0x0c }
@@ -41,8 +45,8 @@ spec fn is_caught_up() -> Bool {
     and io.write_stdout never failed
 }
 
-// Runs until the input ends, and returns whether every grab was unmixed.
-fn serve(unmixer: Unmixer, decimals: Decimals?) -> Bool {
+// Runs until the input ends.
+fn serve(unmixer: Unmixer, decimals: Decimals?) -> Ending {
   // A line is answered before the next is read, so the answers are in order.
   claim before io.Reader.read_line(_, _) { is_caught_up() }
   claim if succeeds { is_caught_up() and last io.Reader.read_line returned none }
@@ -71,7 +75,9 @@ fn serve(unmixer: Unmixer, decimals: Decimals?) -> Bool {
 
   // The result speaks for every line.
   claim if succeeds {
-    result == every answers.answer(_, _, _) returned given { given.status is :unmixed }
+    result is not :lone_header
+      and (result is :all_unmixed)
+        == every answers.answer(_, _, _) returned given { given.status is :unmixed }
   }
 
   claim never uses Stdout except [io.write_stdout]
@@ -85,7 +91,7 @@ fn serve(unmixer: Unmixer, decimals: Decimals?) -> Bool {
       == every answers.answer(_, _, _) returned given { given.status is :unmixed }
 
     next = input.read_line() catch e { fail StreamError.read_failed(e) }
-    line = next else return all_unmixed
+    line = next else return if all_unmixed { :all_unmixed } else { :some_not_unmixed }
     line_number += 1
     if line.trim().is_empty() { continue }
 
@@ -132,10 +138,10 @@ spec fn is_under_different_header() -> Bool {
 }
 
 // Like `serve`, for a table. Its first line that isn't blank is answered with the answers' header.
-fn serve_table(unmixer: Unmixer, decimals: Decimals?) -> Bool {
+fn serve_table(unmixer: Unmixer, decimals: Decimals?) -> Ending {
   // A row is answered before the next is read, so the answers are in order.
   claim before io.Reader.read_line(_, _) { is_table_caught_up() }
-  claim if succeeds or fails :lone_header {
+  claim if succeeds {
     is_table_caught_up() and last io.Reader.read_line returned none
   }
 
@@ -143,15 +149,14 @@ fn serve_table(unmixer: Unmixer, decimals: Decimals?) -> Bool {
     == (starts_with_mark failed _
       or io.Reader.read_line failed _
       or Header.read failed _
-      or io.write_stdout failed _
-      or fails :lone_header)
+      or io.write_stdout failed _)
 
-  // That's a table that ends with no rows, and whose edges aren't the file's.
-  claim (fails :lone_header)
-    == (last io.Reader.read_line returned none
-      and not Header.kind_of returned :row
-      and last Header.read returned header
-      and header.edges != unmixer.edges)
+  claim if succeeds {
+    (result is :lone_header)
+      == (not Header.kind_of returned :row
+        and last Header.read returned header
+        and header.edges != unmixer.edges)
+  }
 
   // Nothing is printed for a bad header.
   claim (fails :bad_header(_)) == (Header.read failed _)
@@ -214,12 +219,13 @@ fn serve_table(unmixer: Unmixer, decimals: Decimals?) -> Bool {
   }
 
   // The result speaks for every row.
-  claim if succeeds {
-    result == every Table.answer(_, _, _, _) returned given { given.status is :unmixed }
+  claim if succeeds and result is not :lone_header {
+    (result is :all_unmixed)
+      == every Table.answer(_, _, _, _) returned given { given.status is :unmixed }
   }
 
   // A line that was taken as the header, and may be a grab, never goes unnoticed.
-  claim if succeeds and result and last Header.read returned header {
+  claim if succeeds and result is :all_unmixed and last Header.read returned header {
     header.edges == unmixer.edges
   }
 
@@ -264,11 +270,9 @@ fn serve_table(unmixer: Unmixer, decimals: Decimals?) -> Bool {
     io.write_stdout(written + ['\n']) catch e { fail StreamError.write_failed(e) }
   }
 
-  if started is some(ended) and ended.has_unreported_edges(unmixer.edges) {
-    fail StreamError.lone_header
-  }
+  if started is some(ended) and ended.has_unreported_edges(unmixer.edges) { return :lone_header }
 
-  all_unmixed
+  if all_unmixed { :all_unmixed } else { :some_not_unmixed }
 }
 
 // In `unmix --percent FILE`, cli takes the file as D, and would only say that the file is missing.
@@ -292,18 +296,17 @@ fn main() -> u8 {
     any cli.read<Options>(_) returned options { options.is_table and decimals == options.decimals }
   }
 
-  claim every serve(_, _) returned all_unmixed {
-    result == if all_unmixed { 0 } else { 1 }
+  claim every serve(_, _) returned ending {
+    result == if ending is :all_unmixed { 0 } else { 1 }
   }
 
-  claim every serve_table(_, _) returned all_unmixed {
-    result == if all_unmixed { 0 } else { 1 }
+  claim every serve_table(_, _) returned ending {
+    result == if ending is :all_unmixed { 0 } else { 1 }
   }
 
   claim if serve failed _ { result == 3 }
   claim every serve_table(_, _) failed e {
     result == match e {
-      :lone_header => 1
       :bad_header(_) => 2
       :read_failed(_) | :write_failed(_) => 3
     }
@@ -324,7 +327,7 @@ fn main() -> u8 {
     return io.report(2, "unmix: {options.file}: {system.unquoted_line(e.reason)}")
   }
 
-  all_unmixed = (if options.is_table {
+  ending = (if options.is_table {
     serve_table(unmixer, options.decimals)
   } else {
     serve(unmixer, options.decimals)
@@ -332,12 +335,15 @@ fn main() -> u8 {
     return match failure {
       :bad_header(reason) =>
         io.report(2, "unmix: can't use the table's header: {system.unquoted_line(reason)}")
-      :lone_header =>
-        io.report(1, "unmix: the table has no rows, and its header's edges aren't the file's")
       :read_failed(e) => io.report(3, "unmix: can't read the grabs: {e}")
       :write_failed(e) => io.report(3, "unmix: an answer was lost: {e}")
     }
   }
 
-  if all_unmixed { 0 } else { 1 }
+  match ending {
+    :all_unmixed => 0
+    :some_not_unmixed => 1
+    :lone_header =>
+      io.report(1, "unmix: the table has no rows, and its header's edges aren't the file's")
+  }
 }
