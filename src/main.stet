@@ -6,9 +6,10 @@ import io
 import json
 import system
 import ./answers
-import ./headers { Header, byte_order_mark }
+import ./headers { BadLine, Header, byte_order_mark }
 import ./percents { Decimals, Hundredths, Tenths, Whole }
 import ./rows
+import ./streams { Input, StreamError, lines_to_answer, was_just_read }
 import ./tables { Table }
 import ./unmixer { Unmixer }
 
@@ -23,25 +24,14 @@ Options is cli.Cli {
   file as "END_MEMBERS", is_table as "--table", decimals as "--percent D"
 }
 
-type StreamError = read_failed(io.Error) | write_failed(io.Error) | bad_header(Text)
-
 // How things stand once all of the input has been answered. A lone header is a table that has no
 // rows, and whose edges aren't the file's.
 type Ending = all_unmixed | some_not_unmixed | lone_header
 
-spec fn is_blank(line: [u8]) -> Bool {
-  every byte in line { byte is ' ' | '\t' | '\n' | '\r' | 0x0c }
-}
-
-// The number of lines so far that need an answer.
-spec fn lines_to_answer() -> Int {
-  io.Reader.read_line.calls.count(call => call.result is some(some(line)) and not is_blank(line))
-}
-
 // Each line so far that isn't blank has had one answer worked out, and one written.
 spec fn is_caught_up() -> Bool {
-  answers.answer.calls.size == lines_to_answer()
-    and io.write_stdout.calls.size == lines_to_answer()
+  answers.answer.calls.size == lines_to_answer(:json)
+    and io.write_stdout.calls.size == lines_to_answer(:json)
     and io.write_stdout never failed
 }
 
@@ -53,11 +43,8 @@ fn serve(unmixer: Unmixer, decimals: Decimals?) -> Ending {
   claim fails == (io.Reader.read_line failed _ or io.write_stdout failed _)
 
   // What's answered is the line that was just read, under its own number.
-  claim before answers.answer(_, number, line) {
-    (last io.Reader.read_line returned some(read) and line == read)
-      and not is_blank(line)
-      and number == io.Reader.read_line.calls.size
-      and answers.answer.calls.size + 1 == lines_to_answer()
+  claim before answers.answer(_, number, text) {
+    was_just_read(:json, number, text) and answers.answer.calls.size + 1 == lines_to_answer(:json)
   }
 
   // What's written is that answer, as one line of JSON that reads back the same.
@@ -83,50 +70,27 @@ fn serve(unmixer: Unmixer, decimals: Decimals?) -> Ending {
   claim never uses Stdout except [io.write_stdout]
   claim never uses Stdin except [io.stdin, io.Reader.read_line]
 
-  var input = io.stdin(), line_number = 0, all_unmixed = true
-  loop {
+  var input = Input.open(:json), all_unmixed = true
+  while input.next_line() is some(line) {
     invariant is_caught_up() and io.Reader.read_line never failed
-    invariant line_number == io.Reader.read_line.calls.size
+    invariant input.format is :json and input.lines_read == io.Reader.read_line.calls.size
     invariant all_unmixed
       == every answers.answer(_, _, _) returned given { given.status is :unmixed }
 
-    next = input.read_line() catch e { fail StreamError.read_failed(e) }
-    line = next else return if all_unmixed { :all_unmixed } else { :some_not_unmixed }
-    line_number += 1
-    if line.trim().is_empty() { continue }
-
-    answer = answers.answer(unmixer, line_number, line)
+    answer = answers.answer(unmixer, line.number, line.text)
     if answer.status is not :unmixed { all_unmixed = false }
-    io.write_stdout("{answer.to_json(decimals)}\n") catch e { fail StreamError.write_failed(e) }
-  }
-}
-
-// `read_line` drops the mark, so this looks ahead. It asks for one byte at a time, so that it never
-// waits for more than the first line.
-fn starts_with_mark(edit input: io.Reader) -> Bool {
-  for at, byte in byte_order_mark.bytes {
-    if input.fill(at + 1) <= at or input.buffered()[at] != byte { return false }
+    streams.write_line(answer.to_json(decimals).into_bytes())
   }
 
-  true
+  if all_unmixed { :all_unmixed } else { :some_not_unmixed }
 }
 
-spec fn is_blank_row(line: [u8]) -> Bool {
-  every byte in line { byte is ',' | ' ' | '\t' | '\n' | '\r' | 0x0c }
-}
-
-// The number of a table's lines so far that need an answer, counting its header.
-spec fn rows_to_answer() -> Int {
-  io.Reader.read_line.calls.count(
-    call => call.result is some(some(line)) and not is_blank_row(line)
-  )
-}
-
-// The first of those was read as the header, the rest were answered, and each had one line written.
+// The first line that isn't blank was read as the header, the rest were answered, and each had one
+// line written.
 spec fn is_table_caught_up() -> Bool {
-  Header.read.calls.size == min(rows_to_answer(), 1)
-    and Header.read.calls.size + Table.answer.calls.size == rows_to_answer()
-    and io.write_stdout.calls.size == rows_to_answer()
+  Header.read.calls.size == min(lines_to_answer(:csv), 1)
+    and Header.read.calls.size + Table.answer.calls.size == lines_to_answer(:csv)
+    and io.write_stdout.calls.size == lines_to_answer(:csv)
     and Header.read never failed
     and io.write_stdout never failed
 }
@@ -146,7 +110,7 @@ fn serve_table(unmixer: Unmixer, decimals: Decimals?) -> Ending {
   }
 
   claim fails
-    == (starts_with_mark failed _
+    == (Input.starts_with failed _
       or io.Reader.read_line failed _
       or Header.read failed _
       or io.write_stdout failed _)
@@ -159,19 +123,17 @@ fn serve_table(unmixer: Unmixer, decimals: Decimals?) -> Ending {
   }
 
   // Nothing is printed for a bad header.
-  claim (fails :bad_header(_)) == (Header.read failed _)
+  claim (fails BadLine { .. }) == (Header.read failed _)
   claim before io.write_stdout(_) { last Header.read returned _ }
 
   // What's answered is the row that was just read, under its own number and by the table's header.
   claim before Header.read(line) {
-    (last io.Reader.read_line returned some(read) and line == read) and rows_to_answer() == 1
+    (last io.Reader.read_line returned some(read) and line == read) and lines_to_answer(:csv) == 1
   }
 
-  claim before Table.answer(answering, _, number, line) {
-    (last io.Reader.read_line returned some(read) and line == read)
+  claim before Table.answer(answering, _, number, text) {
+    was_just_read(:csv, number, text)
       and (last Header.read returned first and identical(answering.header, first))
-      and not is_blank_row(line)
-      and number == io.Reader.read_line.calls.size
   }
 
   // A row is only kept from the solver by a header that differs from the first, and is never
@@ -188,11 +150,15 @@ fn serve_table(unmixer: Unmixer, decimals: Decimals?) -> Ending {
 
   // What's written for the header is the answers' header, after any byte order mark.
   claim before io.write_stdout(written) {
-    if rows_to_answer() == 1 {
+    if lines_to_answer(:csv) == 1 {
       last io.Reader.read_line returned some(line)
         and last Header.read returned header
         and written
-          == (if starts_with_mark returned true { byte_order_mark.bytes } else { [] })
+          == (if Input.starts_with(_, byte_order_mark.bytes) returned true {
+            byte_order_mark.bytes
+          } else {
+            []
+          })
             + rows.join(tables.headings(header.copied_cells(line), unmixer.names, decimals))
             + ['\n']
     }
@@ -200,7 +166,7 @@ fn serve_table(unmixer: Unmixer, decimals: Decimals?) -> Ending {
 
   // What's written for a row is its answer, with its own copied cells.
   claim before io.write_stdout(written) {
-    if rows_to_answer() > 1 {
+    if lines_to_answer(:csv) > 1 {
       last io.Reader.read_line returned some(line)
         and last Header.read returned header
         and last Table.answer returned given
@@ -232,46 +198,33 @@ fn serve_table(unmixer: Unmixer, decimals: Decimals?) -> Ending {
   claim never uses Stdout except [io.write_stdout]
   claim never uses Stdin except [io.stdin, io.Reader.fill, io.Reader.read_line]
 
-  var input = io.stdin(), line_number = 0, all_unmixed = true, started: Table? = none
-  has_mark = starts_with_mark(edit input) catch e { fail StreamError.read_failed(e) }
-  loop {
-    invariant is_table_caught_up() and io.Reader.read_line never failed
-    invariant line_number == io.Reader.read_line.calls.size
-    invariant (started is none) == (rows_to_answer() == 0)
-    invariant if started is some(so_far) {
-      (last Header.read returned first and identical(so_far.header, first))
-        and (so_far.different_line is not none) == is_under_different_header()
-        and so_far.has_rows == Header.kind_of returned :row
-        and if so_far.has_rows and all_unmixed { so_far.header.edges == unmixer.edges }
-    } else {
-      Header.kind_of never called
-    }
+  var input = Input.open(:csv)
+  has_mark = input.starts_with(byte_order_mark)
+  first = input.next_line() else return :all_unmixed
+  header = Header.read(first.text)
+  headings = rows.join(tables.headings(header.copied_cells(first.text), unmixer.names, decimals))
+  streams.write_line(if has_mark { concat([byte_order_mark, headings]) } else { headings })
 
+  var so_far = Table(header), all_unmixed = true
+  while input.next_line() is some(line) {
+    invariant is_table_caught_up()
+      and lines_to_answer(:csv) > 0
+      and io.Reader.read_line never failed
+    invariant input.format is :csv and input.lines_read == io.Reader.read_line.calls.size
+    invariant identical(so_far.header, header)
+    invariant (so_far.different_line is not none) == is_under_different_header()
+    invariant so_far.has_rows == Header.kind_of returned :row
+    invariant if so_far.has_rows and all_unmixed { header.edges == unmixer.edges }
     invariant all_unmixed
       == every Table.answer(_, _, _, _) returned given { given.status is :unmixed }
 
-    next = input.read_line() catch e { fail StreamError.read_failed(e) }
-    line = next else break
-    line_number += 1
-    if rows.is_blank(line) { continue }
-
-    written = if edit started is some(so_far) {
-      answer = so_far.answer(unmixer, line_number, line)
-      if answer.status is not :unmixed { all_unmixed = false }
-      copied = so_far.header.copied_cells(line)
-      rows.join(tables.answer_cells(answer, copied, unmixer.names, decimals))
-    } else {
-      header = Header.read(line) catch e { fail StreamError.bad_header(e.reason) }
-      started = Table(header)
-      headings = rows.join(tables.headings(header.copied_cells(line), unmixer.names, decimals))
-      if has_mark { concat([byte_order_mark, headings]) } else { headings }
-    }
-
-    io.write_stdout(written + ['\n']) catch e { fail StreamError.write_failed(e) }
+    answer = so_far.answer(unmixer, line.number, line.text)
+    if answer.status is not :unmixed { all_unmixed = false }
+    cells = tables.answer_cells(answer, header.copied_cells(line.text), unmixer.names, decimals)
+    streams.write_line(rows.join(cells))
   }
 
-  if started is some(ended) and ended.has_unreported_edges(unmixer.edges) { return :lone_header }
-
+  if so_far.has_unreported_edges(unmixer.edges) { return :lone_header }
   if all_unmixed { :all_unmixed } else { :some_not_unmixed }
 }
 
@@ -307,8 +260,8 @@ fn main() -> u8 {
   claim if serve failed _ { result == 3 }
   claim every serve_table(_, _) failed e {
     result == match e {
-      :bad_header(_) => 2
-      :read_failed(_) | :write_failed(_) => 3
+      BadLine(_) => 2
+      StreamError(_) => 3
     }
   }
 
@@ -333,10 +286,10 @@ fn main() -> u8 {
     serve(unmixer, options.decimals)
   }) catch failure {
     return match failure {
-      :bad_header(reason) =>
-        io.report(2, "unmix: can't use the table's header: {system.unquoted_line(reason)}")
-      :read_failed(e) => io.report(3, "unmix: can't read the grabs: {e}")
-      :write_failed(e) => io.report(3, "unmix: an answer was lost: {e}")
+      BadLine(e) =>
+        io.report(2, "unmix: can't use the table's header: {system.unquoted_line(e.reason)}")
+      StreamError(:read_failed(e)) => io.report(3, "unmix: can't read the grabs: {e}")
+      StreamError(:write_failed(e)) => io.report(3, "unmix: an answer was lost: {e}")
     }
   }
 
