@@ -3,7 +3,6 @@
 import json { Json }
 import ./grabs { Grab }
 import ./percents { Decimals, Hundredths, Tenths, Whole }
-import ./solver { EndMembers }
 import ./unmixer { Names, Outcome, Unmixer }
 
 pub type Status = unmixed | refused | failed
@@ -132,34 +131,4 @@ pub spec fn Answer.reports_outcome(self, names: [Text]) -> Bool {
 // A grab that has been read is answered here, whether it came as JSON or in a table.
 pub fn answer_grab(unmixer: Unmixer, line_number: Int, grab: Grab) -> Answer {
   Answer.of(line_number, grab.name, unmixer.unmix(grab), unmixer.names)
-}
-
-pub fn answer(unmixer: Unmixer, line_number: Int, line: [u8]) -> Answer {
-  claim result.is_well_formed() and result.reports_outcome(unmixer.names)
-  claim every Grab.read(_) returned grab {
-    result.grab == grab.name and if not grab.has_bins(unmixer.edges) { result.status is :refused }
-  }
-
-  claim result.line == line_number
-
-  // The solver only sees the amounts that were read from this line, and only if its bins match.
-  claim Grab.read(line) called and Grab.read.calls.size == 1
-  claim before EndMembers.fit(_, amounts) {
-    any Grab.read(_) returned grab {
-      grab.has_bins(unmixer.edges) and identical(amounts, grab.amounts)
-    }
-  }
-
-  // A line that can't be read is refused. Any other has the status that its own grab earned.
-  claim every Grab.read(_) failed e { result.status is :refused and result.grab == e.name }
-  claim Grab.read failed _ or Unmixer.unmix called
-  claim before Unmixer.unmix(_, unmixed) {
-    any Grab.read(_) returned grab { identical(unmixed, grab) }
-  }
-
-  grab = Grab.read(line) catch e {
-    return Answer { line: line_number, grab: e.name, status: :refused, reason: e.reason }
-  }
-
-  answer_grab(unmixer, line_number, grab)
 }

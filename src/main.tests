@@ -1,4 +1,5 @@
 // These tests run the real main and the real C library on a simulated machine.
+import json
 import server/scenarios { CommandResult, becomes_true, run_command, start_command }
 
 fn with_tool(scene: fn()) { scenarios.run(main, autostart: false, scene) }

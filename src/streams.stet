@@ -5,6 +5,10 @@ import ./rows
 
 pub type StreamError = read_failed(io.Error) | write_failed(io.Error)
 
+// How things stand once all of the input has been answered. A lone header is a table that has no
+// rows, and whose edges aren't the file's.
+pub type Ending = all_unmixed | some_not_unmixed | lone_header
+
 // The format decides which lines are blank.
 pub type Format = json | csv
 

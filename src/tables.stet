@@ -16,6 +16,18 @@ pub type Table {
 
 pub fn Table.new(take header: Header) -> Table { Table { header } }
 
+// The last header that has been recognized so far differs from the first.
+pub spec fn is_under_different_header() -> Bool {
+  Header.kind_of.calls.last_where(call => call.result is not some(:row))?.result
+    is some(:different_header)
+}
+
+// Its fields speak for all of the lines that have been checked so far.
+pub spec fn Table.is_up_to_date(self) -> Bool {
+  (@different_line is not none) == is_under_different_header()
+    and @has_rows == Header.kind_of returned :row
+}
+
 // Whether the header has other edges than these, and there's no row whose answer would say so.
 pub fn Table.has_unreported_edges(self, edges: [F64]) -> Bool {
   not @has_rows and @header.edges != edges

@@ -1,4 +1,5 @@
 import system { FakeDisk }
+import ./json_service
 import ./rows
 import ./solver { Solver }
 
@@ -59,7 +60,7 @@ test "a row gets the answer that its grab gets as JSON" (
   row = "G1,{listed},{extra?.text else ""}"
   object = `{"grab":"G1","edges":[` + edges + `],"amounts":[` + row[3..].trim_suffix(",") + "]}"
   var grabs = Table(Header.read("grab,{edges}"))
-  expect grabs.answer(unmixer, 7, row) == answers.answer(unmixer, 7, object)
+  expect grabs.answer(unmixer, 7, row) == json_service.answer_line(unmixer, 7, object)
 }
 
 test "a damaged row gets a whole row that reads back, and never troubles the solver" (

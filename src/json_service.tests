@@ -11,7 +11,7 @@ test "a damaged line gets one line of JSON, and never troubles the solver" (
   at = Int(position) % line.size
   if byte is some(replacement) { line[at] = replacement } else { line.truncate(at) }
 
-  given = answer(Unmixer.open("testdata/gap.txt"), 7, line)
+  given = answer_line(Unmixer.open("testdata/gap.txt"), 7, line)
   expect given.line == 7 and given.status is not :failed
 
   written = json.encode(given)
