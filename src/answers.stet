@@ -3,9 +3,7 @@
 import json { Json }
 import ./grabs { Grab }
 import ./percents { Decimals, Hundredths, Tenths, Whole }
-import ./unmixer { Names, Outcome, Unmixer }
-
-pub type Status = unmixed | refused | failed
+import ./unmixer { Names, Outcome, Status, Unmixer }
 
 // A field that's none is left out of the JSON.
 pub data Answer {
@@ -70,7 +68,7 @@ pub fn Answer.to_json(self, decimals: Decimals?) -> Text {
   }
 }
 
-fn Answer.of(line: Int, grab: Str, outcome: Outcome, names: Names) -> Answer {
+pub fn Answer.of(line: Int, grab: Str, outcome: Outcome, names: Names) -> Answer {
   claim result.line == line and result.grab == grab
   claim if outcome is :refused(_) { result.status is :refused and result.ppm is none }
   claim if outcome is :unmixed(mix) and mix.shares.size == names.size {
@@ -128,7 +126,6 @@ pub spec fn Answer.reports_outcome(self, names: [Text]) -> Bool {
     }
 }
 
-// A grab that has been read is answered here, whether it came as JSON or in a table.
 pub fn answer_grab(unmixer: Unmixer, line_number: Int, grab: Grab) -> Answer {
   Answer.of(line_number, grab.name, unmixer.unmix(grab), unmixer.names)
 }

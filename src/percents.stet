@@ -5,7 +5,11 @@ part proofs/percents
 import cli
 import ./rounding
 
-pub type Decimals = zero | one | two
+pub table Decimals | places: Int {
+  zero             | 0
+  one              | 1
+  two              | 2
+}
 
 pub Decimals is cli.Cli {
   zero as "0"
@@ -46,6 +50,28 @@ pub spec fn is_rounded(steps: [Int], ppm: [Int], places: Int) -> Bool {
 }
 
 // Rounding each to the nearest could make them sum to 99 or 101, so this uses largest remainder.
+pub fn steps_of(ppm: [Int], places: Int) -> List<Int> {
+  require 0 <= places <= 2
+
+  claim result.size == ppm.size
+  claim if is_whole_mix(ppm) { is_rounded(result, ppm, places) }
+
+  steps = rounding.apportion(ppm, 100 * 10.pow(places))
+  proof steps_are_rounded(steps, ppm, places)
+  steps
+}
+
+// This is what a Decimal would print, where the number of places isn't known in advance.
+pub fn written(steps: Int, places: Int) -> Text {
+  require steps >= 0, 0 <= places <= 2
+
+  claim result == fixed_point_text(steps, places)
+
+  if places == 0 { return "{steps}" }
+  per_percent = 10.pow(places)
+  "{steps / per_percent}.{(steps % per_percent).zero_pad(places)}"
+}
+
 pub fn from_ppm<Percent: Decimal>(ppm: Map<Text, Int>) -> Map<Text, Percent> {
   require Percent.places <= 2
 
@@ -54,9 +80,7 @@ pub fn from_ppm<Percent: Decimal>(ppm: Map<Text, Int>) -> Map<Text, Percent> {
     is_rounded(result.values().map(percent => percent.units), ppm.values(), Percent.places)
   }
 
-  steps = rounding.apportion(ppm.values(), 100 * 10.pow(Percent.places))
-  proof steps_are_rounded(steps, ppm.values(), Percent.places)
-
+  steps = steps_of(ppm.values(), Percent.places)
   var percent = Map<Text, Percent>()
   for at, name in ppm.keys() {
     invariant percent.keys() == ppm.keys()[..at]

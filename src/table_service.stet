@@ -5,6 +5,7 @@ import ./headers { BadLine, Header, byte_order_mark }
 import ./percents { Decimals }
 import ./rows
 import ./streams { Ending, Input, lines_to_answer, was_just_read }
+import ./table_answers
 import ./tables { Table, is_under_different_header }
 import ./unmixer { Unmixer }
 
@@ -56,7 +57,7 @@ pub fn serve(unmixer: Unmixer, decimals: Decimals?) -> Ending {
   // unmixed under one.
   claim before Table.answer(answering, _, _, _) { answering.is_up_to_date() }
   claim before io.write_stdout(_) {
-    if last Table.answer returned given and given.status is :unmixed {
+    if last Table.answer returned given and given is :unmixed(_) {
       last Header.kind_of returned :row and not is_under_different_header()
     }
   }
@@ -72,7 +73,7 @@ pub fn serve(unmixer: Unmixer, decimals: Decimals?) -> Ending {
           } else {
             []
           })
-            + rows.join(tables.headings(header.copied_cells(line), unmixer.names, decimals))
+            + rows.join(table_answers.headings(header.copied_cells(line), unmixer.names, decimals))
             + ['\n']
     }
   }
@@ -83,10 +84,15 @@ pub fn serve(unmixer: Unmixer, decimals: Decimals?) -> Ending {
       last io.Reader.read_line returned some(line)
         and last Header.read returned header
         and last Table.answer returned given
-        and given.line == io.Reader.read_line.calls.size
         and written
           == rows.join(
-            tables.answer_cells(given, header.copied_cells(line), unmixer.names, decimals)
+            table_answers.row(
+              io.Reader.read_line.calls.size,
+              header.copied_cells(line),
+              given,
+              unmixer.names,
+              decimals,
+            )
           ) + ['\n']
     }
   }
@@ -94,13 +100,13 @@ pub fn serve(unmixer: Unmixer, decimals: Decimals?) -> Ending {
   // Every row is as wide as the answers' header.
   claim before rows.join(cells) {
     last Header.read returned header
-      and cells.size == header.copied_columns.size + unmixer.names.size + 5
+      and cells.size == table_answers.width(header.copied_columns.size, unmixer.names.size)
   }
 
   // The result speaks for every row.
   claim if succeeds and result is not :lone_header {
     (result is :all_unmixed)
-      == every Table.answer(_, _, _, _) returned given { given.status is :unmixed }
+      == every Table.answer(_, _, _, _) returned given { given is :unmixed(_) }
   }
 
   // A line that was taken as the header, and may be a grab, never goes unnoticed.
@@ -115,7 +121,8 @@ pub fn serve(unmixer: Unmixer, decimals: Decimals?) -> Ending {
   has_mark = input.starts_with(byte_order_mark)
   first = input.next_line() else return :all_unmixed
   header = Header.read(first.text)
-  headings = rows.join(tables.headings(header.copied_cells(first.text), unmixer.names, decimals))
+  headings =
+    rows.join(table_answers.headings(header.copied_cells(first.text), unmixer.names, decimals))
   streams.write_line(if has_mark { concat([byte_order_mark, headings]) } else { headings })
 
   var so_far = Table(header), all_unmixed = true
@@ -124,13 +131,14 @@ pub fn serve(unmixer: Unmixer, decimals: Decimals?) -> Ending {
     invariant input.format is :csv and input.lines_read == io.Reader.read_line.calls.size
     invariant identical(so_far.header, header) and so_far.is_up_to_date()
     invariant if so_far.has_rows and all_unmixed { header.edges == unmixer.edges }
-    invariant all_unmixed
-      == every Table.answer(_, _, _, _) returned given { given.status is :unmixed }
+    invariant all_unmixed == every Table.answer(_, _, _, _) returned given { given is :unmixed(_) }
 
-    answer = so_far.answer(unmixer, line.number, line.text)
-    if answer.status is not :unmixed { all_unmixed = false }
-    cells = tables.answer_cells(answer, header.copied_cells(line.text), unmixer.names, decimals)
-    streams.write_line(rows.join(cells))
+    outcome = so_far.answer(unmixer, line.number, line.text)
+    if outcome is not :unmixed(_) { all_unmixed = false }
+    copied = header.copied_cells(line.text)
+    streams.write_line(
+      rows.join(table_answers.row(line.number, copied, outcome, unmixer.names, decimals))
+    )
   }
 
   if so_far.has_unreported_edges(unmixer.edges) { return :lone_header }

@@ -1,11 +1,8 @@
-// Answers a row of a table, and lays the answers out in columns.
+// Decides what becomes of each line after a table's header.
 
-import json { Json }
-import ./answers { Answer }
 import ./headers { Header }
-import ./percents { Decimals, Hundredths, Tenths, Whole }
 import ./solver { EndMembers }
-import ./unmixer { Unmixer }
+import ./unmixer { Outcome, Unmixer }
 
 // A table whose header has been read. Others may be joined to it, each with a header of its own.
 pub type Table {
@@ -33,18 +30,12 @@ pub fn Table.has_unreported_edges(self, edges: [F64]) -> Bool {
   not @has_rows and @header.edges != edges
 }
 
-// A line's name is among its copied cells, so a refusal doesn't need it.
-fn refusal(line_number: Int, reason: Str) -> Answer {
-  Answer { line: line_number, grab: none, status: :refused, reason }
-}
-
-pub fn Table.answer(edit self, unmixer: Unmixer, line_number: Int, line: [u8]) -> Answer {
-  claim result.is_well_formed() and result.reports_outcome(unmixer.names)
-  claim result.line == line_number
+pub fn Table.answer(edit self, unmixer: Unmixer, line_number: Int, line: [u8]) -> Outcome {
+  claim result.covers(unmixer.names) and result.is_from_unmix()
 
   // The proportions speak for all of a row's grains, in the file's bins.
-  claim if result.status is :unmixed { @header.leaves_no_grains_out(line) }
-  claim if result.status is :unmixed { @header.edges == unmixer.edges }
+  claim if result is :unmixed(_) { @header.leaves_no_grains_out(line) }
+  claim if result is :unmixed(_) { @header.edges == unmixer.edges }
 
   // Every line is checked for being another header, and the header stays the first one.
   claim identical(@header, old @header) and Header.kind_of.calls.size == 1
@@ -55,22 +46,19 @@ pub fn Table.answer(edit self, unmixer: Unmixer, line_number: Int, line: [u8]) -
   claim if is_own_row {
     Header.grab_in.calls.size == 1 and (Header.grab_in failed _ or Unmixer.unmix called)
   } else {
-    Header.grab_in never called and result.status is :refused
+    Header.grab_in never called and result is :refused(_)
   }
 
   // A row that can't be read is refused. Any other has the status that its own grab earned.
   claim before Header.grab_in(by, read) { identical(by, old @header) and read == line }
-  claim every Header.grab_in(_, _) failed e {
-    result.status is :refused and result.reason == e.reason
-  }
-
+  claim every Header.grab_in(_, _) failed e { result == :refused(e.reason) }
   claim before Unmixer.unmix(_, unmixed) {
     any Header.grab_in(_, _) returned grab { identical(unmixed, grab) }
   }
 
   // The solver only sees the amounts that were read from this row, and only if its bins match.
   claim every Header.grab_in(_, _) returned grab {
-    if not grab.has_bins(unmixer.edges) { result.status is :refused }
+    if not grab.has_bins(unmixer.edges) { result is :refused(_) }
   }
 
   claim before EndMembers.fit(_, amounts) {
@@ -82,60 +70,14 @@ pub fn Table.answer(edit self, unmixer: Unmixer, line_number: Int, line: [u8]) -
   kind = @header.kind_of(line)
   if kind is not :row {
     @different_line = if kind is :different_header { line_number } else { none }
-    return refusal(line_number, "it's another header")
+    return :refused("it's another header")
   }
 
   @has_rows = true
   if @different_line is some(number) {
-    return refusal(line_number, "it's under a different header (line {number})")
+    return :refused("it's under a different header (line {number})")
   }
 
-  grab = @header.grab_in(line) catch e { return refusal(line_number, e.reason) }
-  answers.answer_grab(unmixer, line_number, grab)
-}
-
-// The answers' header, for end members with these names.
-pub fn headings(copied: [Text], names: [Text], decimals: Decimals?) -> List<Text> {
-  claim result.size == copied.size + names.size + 5
-  claim result[1..1 + copied.size] == copied
-
-  unit = if decimals is none { "ppm" } else { "percent" }
-  var cells: List<Text> = ["line"]
-  cells.extend(copied)
-  cells.push("status")
-  cells.extend(names.map(name => "{name}_{unit}"))
-  cells.extend(["residual", "unexplained", "reason"])
-  cells
-}
-
-fn cell_of<T: Json>(value: T?) -> Text {
-  if value is some(number) { json.encode(number) } else { "" }
-}
-
-fn cells_by_name<T: Json + Copy>(values: Map<Text, T>?, names: [Text]) -> List<Text> {
-  names.map(name => cell_of(values?.get(name)))
-}
-
-// The row that goes under `headings`.
-pub fn answer_cells(
-  given: Answer,
-  copied: [Text],
-  names: [Text],
-  decimals: Decimals?,
-) -> List<Text> {
-  claim result.size == copied.size + names.size + 5
-  claim result[1..1 + copied.size] == copied
-
-  var cells: List<Text> = ["{given.line}"]
-  cells.extend(copied)
-  cells.push(given.status.name)
-  cells.extend(match decimals {
-    none => cells_by_name(given.ppm, names)
-    some(:zero) => cells_by_name(given.in_percent<Whole>().percent, names)
-    some(:one) => cells_by_name(given.in_percent<Tenths>().percent, names)
-    some(:two) => cells_by_name(given.in_percent<Hundredths>().percent, names)
-  })
-
-  cells.extend([cell_of(given.residual), cell_of(given.unexplained), given.reason else ""])
-  cells
+  grab = @header.grab_in(line) catch e { return :refused(e.reason) }
+  unmixer.unmix(grab)
 }

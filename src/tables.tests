@@ -1,7 +1,10 @@
 import system { FakeDisk }
 import ./json_service
+import ./answers
+import ./percents { Decimals }
 import ./rows
 import ./solver { Solver }
+import ./table_answers
 
 // The library reads the real testdata/, so this disk can be empty.
 with Fs, Disk, FileInfo, FileControl = FakeDisk.new()
@@ -13,11 +16,11 @@ fn boat_header() -> Header { Header.read("grab,1,2,3,4,boat") }
 fn cells_for(unmixer: Unmixer, line: [u8], decimals: Decimals? = none) -> List<Text> {
   var boats = Table(boat_header())
   given = boats.answer(unmixer, 7, line)
-  answer_cells(given, boats.header.copied_cells(line), unmixer.names, decimals)
+  table_answers.row(7, boats.header.copied_cells(line), given, unmixer.names, decimals)
 }
 
 test "the answers' header has the copied columns, and one for each end member" {
-  expect headings(["grab", "status"], ["fine", "coarse"], none).join("|")
+  expect table_answers.headings(["grab", "status"], ["fine", "coarse"], none).join("|")
     == "line|grab|status|status|fine_ppm|coarse_ppm|residual|unexplained|reason"
 }
 
@@ -60,7 +63,8 @@ test "a row gets the answer that its grab gets as JSON" (
   row = "G1,{listed},{extra?.text else ""}"
   object = `{"grab":"G1","edges":[` + edges + `],"amounts":[` + row[3..].trim_suffix(",") + "]}"
   var grabs = Table(Header.read("grab,{edges}"))
-  expect grabs.answer(unmixer, 7, row) == json_service.answer_line(unmixer, 7, object)
+  expect answers.Answer.of(7, "G1", grabs.answer(unmixer, 7, row), unmixer.names)
+    == json_service.answer_line(unmixer, 7, object)
 }
 
 test "a damaged row gets a whole row that reads back, and never troubles the solver" (

@@ -22,6 +22,27 @@ pub data BadFile { reason: Text }
 // A refusal is the grab's fault. A failure is the solver's, so the grab can be sent again.
 pub type Outcome = unmixed(Mix) | refused(Text) | failed(Text)
 
+pub type Status = unmixed | refused | failed
+
+pub fn Outcome.status(self) -> Status {
+  match self {
+    :unmixed(_) => :unmixed
+    :refused(_) => :refused
+    :failed(_) => :failed
+  }
+}
+
+// Whether any mix has a share for each of these end members.
+pub fn Outcome.covers(self, names: [Text]) -> Bool {
+  if self is :unmixed(mix) { mix.shares.size == names.size } else { true }
+}
+
+// It's what `unmix` returned if that was called, and otherwise a refusal.
+pub spec fn Outcome.is_from_unmix(self) -> Bool {
+  (self is :refused(_) or Unmixer.unmix returned _)
+    and every Unmixer.unmix(_, _) returned outcome { identical(self, outcome) }
+}
+
 // Whether it can only be read once, like a pipe. The library reports a missing file or a folder.
 fn is_stream(path: Path) -> Bool {
   stat = io.stat(path) catch e { fail BadFile { reason: "{e.reason}" } }
