@@ -1,21 +1,19 @@
 // Answers grabs that come as JSON, one to a line.
 
 import io
-import json
-import ./answers { Answer }
 import ./grabs { Grab }
-import ./percents { Decimals, Hundredths, Tenths, Whole }
+import ./json_answers
+import ./percents { Decimals }
 import ./solver { EndMembers }
 import ./streams { Ending, Input, lines_to_answer, was_just_read }
-import ./unmixer { Unmixer }
+import ./unmixer { Outcome, Unmixer }
 
-pub fn answer_line(unmixer: Unmixer, line_number: Int, line: [u8]) -> Answer {
-  claim result.is_well_formed() and result.reports_outcome(unmixer.names)
+// Returns the grab's name, if that much could be read, and what became of it.
+pub fn answer_line(unmixer: Unmixer, line: [u8]) -> (Text?, Outcome) {
+  claim result.1.covers(unmixer.names) and result.1.is_from_unmix()
   claim every Grab.read(_) returned grab {
-    result.grab == grab.name and if not grab.has_bins(unmixer.edges) { result.status is :refused }
+    result.0 == grab.name and if not grab.has_bins(unmixer.edges) { result.1 is :refused(_) }
   }
-
-  claim result.line == line_number
 
   // The solver only sees the amounts that were read from this line, and only if its bins match.
   claim Grab.read(line) called and Grab.read.calls.size == 1
@@ -26,17 +24,14 @@ pub fn answer_line(unmixer: Unmixer, line_number: Int, line: [u8]) -> Answer {
   }
 
   // A line that can't be read is refused. Any other has the status that its own grab earned.
-  claim every Grab.read(_) failed e { result.status is :refused and result.grab == e.name }
+  claim every Grab.read(_) failed e { result.0 == e.name and result.1 == :refused(e.reason) }
   claim Grab.read failed _ or Unmixer.unmix called
   claim before Unmixer.unmix(_, unmixed) {
     any Grab.read(_) returned grab { identical(unmixed, grab) }
   }
 
-  grab = Grab.read(line) catch e {
-    return Answer { line: line_number, grab: e.name, status: :refused, reason: e.reason }
-  }
-
-  answers.answer_grab(unmixer, line_number, grab)
+  grab = Grab.read(line) catch e { return (e.name, :refused(e.reason)) }
+  (grab.name, unmixer.unmix(grab))
 }
 
 // Each line so far that isn't blank has had one answer worked out, and one written.
@@ -53,29 +48,26 @@ pub fn serve(unmixer: Unmixer, decimals: Decimals?) -> Ending {
   claim if succeeds { is_caught_up() and last io.Reader.read_line returned none }
   claim fails == (io.Reader.read_line failed _ or io.write_stdout failed _)
 
-  // What's answered is the line that was just read, under its own number.
-  claim before answer_line(_, number, text) {
-    was_just_read(:json, number, text) and answer_line.calls.size + 1 == lines_to_answer(:json)
+  // What's answered is the line that was just read.
+  claim before answer_line(_, text) {
+    was_just_read(:json, io.Reader.read_line.calls.size, text)
+      and answer_line.calls.size + 1 == lines_to_answer(:json)
   }
 
-  // What's written is that answer, as one line of JSON that reads back the same.
+  // What's written is that answer, under the line's own number.
   claim before io.write_stdout(written) {
+    number = io.Reader.read_line.calls.size
     io.write_stdout.calls.size + 1 == answer_line.calls.size
-      and last answer_line returned given
-      and written.last() == '\n'
-      and match decimals {
-        none => json.spells(written[..written.size - 1], given)
-        some(:zero) => json.spells(written[..written.size - 1], given.in_percent<Whole>())
-        some(:one) => json.spells(written[..written.size - 1], given.in_percent<Tenths>())
-        some(:two) => json.spells(written[..written.size - 1], given.in_percent<Hundredths>())
-      }
+      and last answer_line returned (name, outcome)
+      and written
+        == json_answers.encode(number, name, outcome, unmixer.names, decimals).bytes + ['\n']
   }
 
   // The result speaks for every line.
   claim if succeeds {
     result is not :lone_header
       and (result is :all_unmixed)
-        == every answer_line(_, _, _) returned given { given.status is :unmixed }
+        == every answer_line(_, _) returned given { given.1 is :unmixed(_) }
   }
 
   claim never uses Stdout except [io.write_stdout]
@@ -85,11 +77,12 @@ pub fn serve(unmixer: Unmixer, decimals: Decimals?) -> Ending {
   while input.next_line() is some(line) {
     invariant is_caught_up() and io.Reader.read_line never failed
     invariant input.format is :json and input.lines_read == io.Reader.read_line.calls.size
-    invariant all_unmixed == every answer_line(_, _, _) returned given { given.status is :unmixed }
+    invariant all_unmixed == every answer_line(_, _) returned given { given.1 is :unmixed(_) }
 
-    answer = answer_line(unmixer, line.number, line.text)
-    if answer.status is not :unmixed { all_unmixed = false }
-    streams.write_line(answer.to_json(decimals).into_bytes())
+    (name, outcome) = answer_line(unmixer, line.text)
+    if outcome is not :unmixed(_) { all_unmixed = false }
+    answer = json_answers.encode(line.number, name, outcome, unmixer.names, decimals)
+    streams.write_line(answer.into_bytes())
   }
 
   if all_unmixed { :all_unmixed } else { :some_not_unmixed }

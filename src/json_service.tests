@@ -1,4 +1,7 @@
+import json
 import system { FakeDisk }
+import ./json_answers { Answer }
+import ./percents { Whole }
 
 // The library reads the real testdata/, so this disk can be empty.
 with Fs, Disk, FileInfo, FileControl = FakeDisk.new()
@@ -11,9 +14,11 @@ test "a damaged line gets one line of JSON, and never troubles the solver" (
   at = Int(position) % line.size
   if byte is some(replacement) { line[at] = replacement } else { line.truncate(at) }
 
-  given = answer_line(Unmixer.open("testdata/gap.txt"), 7, line)
+  unmixer = Unmixer.open("testdata/gap.txt")
+  (name, outcome) = answer_line(unmixer, line)
+  given = json_answers.in_ppm<Whole>(7, name, outcome, unmixer.names)
   expect given.line == 7 and given.status is not :failed
 
-  written = json.encode(given)
+  written = json_answers.encode(7, name, outcome, unmixer.names, none)
   expect not written.contains("\n") and json.try_decode<Answer>(written) == given
 }

@@ -1,6 +1,5 @@
 import system { FakeDisk }
 import ./json_service
-import ./answers
 import ./percents { Decimals }
 import ./rows
 import ./solver { Solver }
@@ -63,8 +62,8 @@ test "a row gets the answer that its grab gets as JSON" (
   row = "G1,{listed},{extra?.text else ""}"
   object = `{"grab":"G1","edges":[` + edges + `],"amounts":[` + row[3..].trim_suffix(",") + "]}"
   var grabs = Table(Header.read("grab,{edges}"))
-  expect answers.Answer.of(7, "G1", grabs.answer(unmixer, 7, row), unmixer.names)
-    == json_service.answer_line(unmixer, 7, object)
+  (name, outcome) = json_service.answer_line(unmixer, object)
+  expect name == "G1" and grabs.answer(unmixer, 7, row) == outcome
 }
 
 test "a damaged row gets a whole row that reads back, and never troubles the solver" (
