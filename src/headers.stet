@@ -62,9 +62,10 @@ pub spec fn Header.leaves_no_grains_out(self, line: [u8]) -> Bool {
 }
 
 // A table whose lines end in a lone CR arrives as one line, which would pass for a header.
+// Extra CRs at its very end hide no line, so they're allowed.
 fn has_lone_cr(line: [u8]) -> Bool {
-  last = line.find_last_where(byte => byte != '\r') else return false
-  rows.split(line[..last]).has_unquoted_cr
+  last_other = line.find_last_where(byte => byte != '\r') else return false
+  rows.has_unquoted_cr(line[..last_other + 1])
 }
 
 pub fn Header.read(line: [u8]) -> Header {

@@ -6,7 +6,7 @@
 part proofs/rows
 
 // If a cell is broken, `cells` has only those before it, and the rest of the line isn't read.
-pub data Row { cells: List<List<u8>>, is_broken: Bool, has_unquoted_cr: Bool }
+pub data Row { cells: List<List<u8>>, is_broken: Bool }
 
 // A spreadsheet saves an empty row as its commas.
 pub fn is_blank(line: [u8]) -> Bool { line.all(byte => byte == ',' or byte.is_space()) }
@@ -14,39 +14,51 @@ pub fn is_blank(line: [u8]) -> Bool { line.all(byte => byte == ',' or byte.is_sp
 // A quote inside a quoted cell either ends it or is the first of two, which the next byte decides.
 type Place = cell_start | unquoted | quoted | after_quote
 
+// Returns none if this byte breaks the cell.
+fn Place.after(self, byte: u8) -> Place? {
+  match (self, byte) {
+    (:quoted, '"') => :after_quote
+    (:quoted, _) | (:cell_start | :after_quote, '"') => :quoted
+    (_, ',') => :cell_start
+    (:after_quote, _) => none
+    (:cell_start | :unquoted, _) => :unquoted
+  }
+}
+
 pub fn split(line: [u8]) -> Row {
   claim if scanned(line).is_whole() {
     not result.is_broken and result.cells == scanned(line).all_cells()
   }
 
   var cells = List<List<u8>>(), cell = List<u8>(), place = Place.cell_start
-  var has_unquoted_cr = false
   for at, byte in line {
     invariant scanned(line[..at]) == Scan { cells, cell, place }
 
-    if byte == '\r' and place is not :quoted { has_unquoted_cr = true }
-    match (place, byte) {
-      (:cell_start, '"') => place = :quoted
-      (:quoted, '"') => place = :after_quote
-      (:quoted, _) | (:after_quote, '"') => {
-        cell.push(byte)
-        place = :quoted
-      }
-      (_, ',') => {
-        cells.push(replace(edit cell, []))
-        place = :cell_start
-      }
-      (:after_quote, _) => return Row { cells, is_broken: true, has_unquoted_cr }
-      (:cell_start | :unquoted, _) => {
-        cell.push(byte)
-        place = :unquoted
-      }
+    next = place.after(byte) else return Row { cells, is_broken: true }
+    match next {
+      :cell_start => cells.push(replace(edit cell, []))
+      :unquoted => cell.push(byte)
+      :quoted => if place is not :cell_start { cell.push(byte) }
+      :after_quote => {}
     }
+
+    place = next
   }
 
-  if place is :quoted { return Row { cells, is_broken: true, has_unquoted_cr } }
+  if place is :quoted { return Row { cells, is_broken: true } }
   cells.push(cell)
-  Row { cells, is_broken: false, has_unquoted_cr }
+  Row { cells, is_broken: false }
+}
+
+// Like `split`, this doesn't read past a broken cell.
+pub fn has_unquoted_cr(line: [u8]) -> Bool {
+  var place = Place.cell_start
+  for byte in line {
+    if byte == '\r' and place is not :quoted { return true }
+    place = place.after(byte) else return false
+  }
+
+  false
 }
 
 // The first of `split`'s cells. This is quicker, since it seldom has to look past the first comma.

@@ -1,5 +1,5 @@
-fn row_of(cells: [Text], is_broken: Bool = false, has_unquoted_cr: Bool = false) -> Row {
-  Row { cells: cells.map(cell => copy cell.bytes), is_broken, has_unquoted_cr }
+fn row_of(cells: [Text], is_broken: Bool = false) -> Row {
+  Row { cells: cells.map(cell => copy cell.bytes), is_broken }
 }
 
 test "a line of only commas and white space is blank" {
@@ -8,7 +8,7 @@ test "a line of only commas and white space is blank" {
 }
 
 test "commas split cells, which keep their spaces" {
-  expect split("a, b ,,c\r,") == row_of(["a", " b ", "", "c\r", ""], has_unquoted_cr: true)
+  expect split("a, b ,,c\r,") == row_of(["a", " b ", "", "c\r", ""])
   expect split("") == row_of([""])
 }
 
@@ -23,7 +23,12 @@ test "a quote is plain text in a cell that doesn't begin with one" {
 test "a broken cell ends the row" {
   broken = each(`"`, `"""`, `"no end,c`, `"b" ,c`, `"b"c",d`, `"b"",c`, `"b,"c"`)
   expect split("a," + broken) == row_of(["a"], is_broken: true)
-  expect split("a,\"b\"\r") == row_of(["a"], is_broken: true, has_unquoted_cr: true)
+  expect split("a,\"b\"\r") == row_of(["a"], is_broken: true)
+}
+
+test "a carriage return is found outside quotes, up to a broken cell" {
+  expect has_unquoted_cr(each("a, b ,,c\r,", "\r", "a,\"b\"\r", "5\" core\r"))
+  expect not has_unquoted_cr(each("", "a,b", "\"a\rb\"", "\"a\"\"\r", "\"a\"b,\r"))
 }
 
 test "a cell is quoted just when it holds a comma, a quote or a carriage return" {
@@ -47,11 +52,12 @@ fn texts_of(cells: Cells) -> List<Text> {
 
 test "joined cells read back unchanged" (cells: Cells) {
   expect split(join(texts_of(cells))) == row_of(texts_of(cells))
+  expect not has_unquoted_cr(join(texts_of(cells)))
 }
 
 test "any cell may be quoted" (cells: Cells) {
   line = texts_of(cells).map(text => `"` + text.replace(`"`, `""`) + `"`).join(",")
-  expect split(line) == row_of(texts_of(cells))
+  expect split(line) == row_of(texts_of(cells)) and not has_unquoted_cr(line)
 }
 
 test "the first cell is the same as when the whole line is split" (pieces: List<Piece>) {
