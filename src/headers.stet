@@ -3,13 +3,16 @@
 import ./grabs { Grab }
 import ./rows
 
-// Columns count from 0. Each one either has an edge or is copied into the answers.
+// Columns count from 0. Each one either has an edge or is copied into the answers. The open-ended
+// ones are among those that are copied.
 pub type Header {
   pub readonly headings: List<List<u8>>,
   pub readonly edges: List<F64>,
   pub readonly edge_columns: List<Size>,
   pub readonly copied_columns: List<Size>,
+  pub readonly open_ended_columns: List<Size>,
 }
+  claim has_every_open_ended(@open_ended_columns, @headings)
 
 // What a line after the header is. Labs join their exports, so it may be another header.
 pub type LineKind = row | same_header | different_header
@@ -31,6 +34,26 @@ fn is_nothing(cell: [u8]) -> Bool { is_only_spaces(cell) or number_in(cell) == 0
 fn is_open_ended(heading: [u8]) -> Bool {
   text = heading.trim_chars(spaces)
   ["<", ">", "≤", "≥"].any(sign => text.starts_with(sign)) and text.any(byte => byte.is_digit())
+}
+
+spec fn has_every_open_ended(columns: [Size], headings: [List<u8>]) -> Bool {
+  every column in 1..headings.size {
+    if is_open_ended(headings[column]) { columns.has(column) }
+  }
+}
+
+// The first column has the grab's name, whatever its heading is.
+fn find_open_ended(headings: [List<u8>]) -> List<Size> {
+  claim has_every_open_ended(result, headings)
+
+  var columns = List<Size>()
+  for column, heading in headings {
+    invariant has_every_open_ended(columns, headings[..column])
+
+    if column > 0 and is_open_ended(heading) { columns.push(column) }
+  }
+
+  columns
 }
 
 fn cells_of(line: [u8]) -> List<List<u8>> {
@@ -98,17 +121,21 @@ pub fn Header.read(line: [u8]) -> Header {
     fail BadLine { reason: "it has {edges.size.with_noun("edge", "edges")}, and needs at least 2" }
   }
 
-  Header { headings, edges, edge_columns, copied_columns }
+  open_ended_columns = find_open_ended(headings)
+  Header { headings, edges, edge_columns, copied_columns, open_ended_columns }
 }
 
 // Returns the line's cells if the first is the first heading, as it stands or after a byte order
 // mark. The heading has a mark of its own if that wasn't at the very start of the input.
 fn Header.split_if_named_alike(self, line: [u8]) -> rows.Row? {
-  for text in [line, line.strip_prefix(byte_order_mark) else line] {
-    if rows.first_cell(text) == @headings[0] { return rows.split(text) }
-  }
+  if rows.first_cell(line) == @headings[0] { return rows.split(line) }
+  unmarked = try line.strip_prefix(byte_order_mark)
+  if rows.first_cell(unmarked) == @headings[0] { rows.split(unmarked) } else { none }
+}
 
-  none
+// No bin starts at the last edge, so a row has nothing under it. `cells` is as wide as the header.
+pub fn Header.is_empty_under_last_edge(self, cells: [List<u8>]) -> Bool {
+  is_only_spaces(cells[@edge_columns[@edge_columns.size - 1]])
 }
 
 pub fn Header.kind_of(self, line: [u8]) -> LineKind {
@@ -117,8 +144,7 @@ pub fn Header.kind_of(self, line: [u8]) -> LineKind {
   if row.cells == @headings { return :same_header }
 
   // A grab may have the first heading as its name.
-  last_edge = @edge_columns[@edge_columns.size - 1]
-  if is_only_spaces(row.cells[last_edge]) { :row } else { :different_header }
+  if @is_empty_under_last_edge(row.cells) { :row } else { :different_header }
 }
 
 pub fn Header.grab_in(self, line: [u8]) -> Grab {
@@ -142,18 +168,17 @@ pub fn Header.grab_in(self, line: [u8]) -> Grab {
   name = cells[0].utf8() else panic("a cell of a UTF-8 line is UTF-8")
   if name.is_blank() { fail BadLine { reason: "its name is blank" } }
 
+  // If there's an amount under the last edge, the grab has one too many, and is refused later.
+  count = @edge_columns.size - if @is_empty_under_last_edge(cells) { 1 } else { 0 }
   var amounts = List<F64>()
-  for at, column in @edge_columns {
-    // No bin starts at the last edge. If there's an amount under it, the grab has one too many.
-    if at == @edge_columns.size - 1 and is_only_spaces(cells[column]) { break }
-
+  for at, column in @edge_columns[..count] {
     amount = number_in(cells[column]) else fail BadLine { reason: "amount {at + 1} isn't a number" }
     amounts.push(amount)
   }
 
-  for column, heading in @headings {
-    if column > 0 and is_open_ended(heading) and not is_nothing(cells[column]) {
-      bin = heading.trim_chars(spaces).utf8_lossy()
+  for column in @open_ended_columns {
+    if not is_nothing(cells[column]) {
+      bin = @headings[column].trim_chars(spaces).utf8_lossy()
       fail BadLine { reason: "its bins don't match: it has an amount under {bin}" }
     }
   }
