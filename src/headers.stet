@@ -1,6 +1,6 @@
-// Reads a table's header, and by it the grab and the copied cells of each row.
+// Reads a table's header, and tells any later header from a row.
 
-import ./grabs { Grab }
+import ./cell_text { BadLine, cells_of, holds, is_only_spaces, number_in, without_spaces }
 import ./rows
 
 // Columns count from 0. Each one either has an edge or is copied into the answers. The open-ended
@@ -17,22 +17,11 @@ pub type Header {
 // What a line after the header is. Labs join their exports, so it may be another header.
 pub type LineKind = row | same_header | different_header
 
-// Why a line can't be read as a header, or as a grab.
-pub data BadLine { reason: Text }
-
 pub const byte_order_mark = "\u{feff}"
 
-const spaces = ascii_set(" ")
-
-fn number_in(cell: [u8]) -> F64? { cell.trim_chars(spaces).to_float() }
-
-fn is_only_spaces(cell: [u8]) -> Bool { cell.all(byte => byte == ' ') }
-
-fn is_nothing(cell: [u8]) -> Bool { is_only_spaces(cell) or number_in(cell) == 0.0 }
-
 // Labs head a bin that has only one edge as in `>500`.
-fn is_open_ended(heading: [u8]) -> Bool {
-  text = heading.trim_chars(spaces)
+pub fn is_open_ended(heading: [u8]) -> Bool {
+  text = without_spaces(heading)
   ["<", ">", "≤", "≥"].any(sign => text.starts_with(sign)) and text.any(byte => byte.is_digit())
 }
 
@@ -56,32 +45,8 @@ fn find_open_ended(headings: [List<u8>]) -> List<Size> {
   columns
 }
 
-fn cells_of(line: [u8]) -> List<List<u8>> {
-  if line.utf8() is none { fail BadLine { reason: "it isn't UTF-8" } }
-  row = rows.split(line)
-  if row.is_broken {
-    fail BadLine { reason: "cell {row.cells.size + 1} has a broken quote" }
-  }
-
-  row.cells
-}
-
 spec fn is_edge(headings: [List<u8>], column: Int) -> Bool {
   0 < column < headings.size and number_in(headings[column]) is not none
-}
-
-spec fn holds(cells: [List<u8>], column: Int, number: F64) -> Bool {
-  0 <= column < cells.size and number_in(cells[column]) is some(found) and identical(found, number)
-}
-
-// The row has nothing but spaces or a zero under each open-ended heading.
-pub spec fn Header.leaves_no_grains_out(self, line: [u8]) -> Bool {
-  cells = rows.split(line).cells
-  cells.size == @headings.size and every column, cell in cells {
-    if column > 0 and is_open_ended(@headings[column]) {
-      (every byte in cell { byte == ' ' }) or number_in(cell) == 0.0
-    }
-  }
 }
 
 // A table whose lines end in a lone CR arrives as one line, which would pass for a header.
@@ -145,57 +110,4 @@ pub fn Header.kind_of(self, line: [u8]) -> LineKind {
 
   // A grab may have the first heading as its name.
   if @is_empty_under_last_edge(row.cells) { :row } else { :different_header }
-}
-
-pub fn Header.grab_in(self, line: [u8]) -> Grab {
-  // Nothing is made up or moved: each amount is the number under its own edge.
-  claim if succeeds {
-    cells = rows.split(line).cells
-    cells.size == @headings.size
-      and identical(result.edges, @edges)
-      and @edge_columns.size - 1 <= result.amounts.size <= @edge_columns.size
-      and every at, amount in result.amounts { holds(cells, @edge_columns[at], amount) }
-  }
-
-  claim if succeeds { @leaves_no_grains_out(line) }
-
-  cells = cells_of(line)
-  if cells.size != @headings.size {
-    found = cells.size.with_noun("cell", "cells")
-    fail BadLine { reason: "it has {found}, and the header has {@headings.size}" }
-  }
-
-  name = cells[0].utf8() else panic("a cell of a UTF-8 line is UTF-8")
-  if name.is_blank() { fail BadLine { reason: "its name is blank" } }
-
-  // If there's an amount under the last edge, the grab has one too many, and is refused later.
-  count = @edge_columns.size - if @is_empty_under_last_edge(cells) { 1 } else { 0 }
-  var amounts = List<F64>()
-  for at, column in @edge_columns[..count] {
-    amount = number_in(cells[column]) else fail BadLine { reason: "amount {at + 1} isn't a number" }
-    amounts.push(amount)
-  }
-
-  for column in @open_ended_columns {
-    if not is_nothing(cells[column]) {
-      bin = @headings[column].trim_chars(spaces).utf8_lossy()
-      fail BadLine { reason: "its bins don't match: it has an amount under {bin}" }
-    }
-  }
-
-  Grab { name, edges: @edges, amounts }
-}
-
-// This takes any line, even one that has no grab. The cells that it lacks are empty.
-pub fn Header.copied_cells(self, line: [u8]) -> List<Text> {
-  claim result.size == @copied_columns.size
-  claim every at, column in @copied_columns {
-    match rows.split(line).cells.get(column) {
-      some(cell) => if is_utf8(cell) { result[at].bytes == cell }
-      none => result[at] == ""
-    }
-  }
-
-  cells = rows.split(line).cells
-  @copied_columns.map(column => if column < cells.size { cells[column].utf8_lossy() } else { "" })
 }

@@ -4,7 +4,7 @@
 import cli
 import io
 import system
-import ./headers { BadLine }
+import ./cell_text { BadLine }
 import ./json_service
 import ./percents { Decimals }
 import ./streams { StreamError }

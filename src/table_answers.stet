@@ -1,8 +1,10 @@
 // Lays out a table's answers in columns.
 
 import json
+import ./headers { Header }
 import ./mixes { Mix }
 import ./percents { Decimals }
+import ./rows
 import ./unmixer { Outcome }
 
 // These are line, status, residual, unexplained and reason.
@@ -11,6 +13,24 @@ const own_column_count = 5
 // There's also a column for each copied one, and for each end member.
 pub spec fn width(copied_count: Int, member_count: Int) -> Int {
   own_column_count + copied_count + member_count
+}
+
+// This takes any line, even one that has no grab. The cells that it lacks are empty.
+pub fn copied_cells(header: Header, line: [u8]) -> List<Text> {
+  claim result.size == header.copied_columns.size
+  claim every at, column in header.copied_columns {
+    match rows.split(line).cells.get(column) {
+      some(cell) => if is_utf8(cell) { result[at].bytes == cell }
+      none => result[at] == ""
+    }
+  }
+
+  cells = rows.split(line).cells
+  header.copied_columns.map(column => if column < cells.size {
+    cells[column].utf8_lossy()
+  } else {
+    ""
+  })
 }
 
 // The answers' header, for end members with these names.

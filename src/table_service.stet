@@ -1,11 +1,12 @@
 // Answers grabs that come as the rows of a table, with a table.
 
 import io
-import ./headers { BadLine, Header, byte_order_mark }
+import ./cell_text { BadLine }
+import ./headers { Header, byte_order_mark }
 import ./percents { Decimals }
 import ./rows
 import ./streams { Ending, Input, lines_to_answer, was_just_read }
-import ./table_answers
+import ./table_answers { copied_cells }
 import ./tables { Table, is_under_different_header }
 import ./unmixer { Unmixer }
 
@@ -73,7 +74,7 @@ pub fn serve(unmixer: Unmixer, decimals: Decimals?) -> Ending {
           } else {
             []
           })
-            + rows.join(table_answers.headings(header.copied_cells(line), unmixer.names, decimals))
+            + rows.join(table_answers.headings(copied_cells(header, line), unmixer.names, decimals))
             + ['\n']
     }
   }
@@ -88,7 +89,7 @@ pub fn serve(unmixer: Unmixer, decimals: Decimals?) -> Ending {
           == rows.join(
             table_answers.row(
               io.Reader.read_line.calls.size,
-              header.copied_cells(line),
+              copied_cells(header, line),
               given,
               unmixer.names,
               decimals,
@@ -122,7 +123,7 @@ pub fn serve(unmixer: Unmixer, decimals: Decimals?) -> Ending {
   first = input.next_line() else return :all_unmixed
   header = Header.read(first.text)
   headings =
-    rows.join(table_answers.headings(header.copied_cells(first.text), unmixer.names, decimals))
+    rows.join(table_answers.headings(copied_cells(header, first.text), unmixer.names, decimals))
   streams.write_line(if has_mark { concat([byte_order_mark, headings]) } else { headings })
 
   var so_far = Table(header), all_unmixed = true
@@ -135,7 +136,7 @@ pub fn serve(unmixer: Unmixer, decimals: Decimals?) -> Ending {
 
     outcome = so_far.answer(unmixer, line.number, line.text)
     if outcome is not :unmixed(_) { all_unmixed = false }
-    copied = header.copied_cells(line.text)
+    copied = copied_cells(header, line.text)
     streams.write_line(
       rows.join(table_answers.row(line.number, copied, outcome, unmixer.names, decimals))
     )

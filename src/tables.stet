@@ -1,6 +1,7 @@
 // Decides what becomes of each line after a table's header.
 
 import ./headers { Header }
+import ./row_grabs { grab_in, leaves_no_grains_out }
 import ./solver { EndMembers }
 import ./unmixer { Outcome, Unmixer }
 
@@ -34,7 +35,7 @@ pub fn Table.answer(edit self, unmixer: Unmixer, line_number: Int, line: [u8]) -
   claim result.covers(unmixer.names) and result.is_from_unmix()
 
   // The proportions speak for all of a row's grains, in the file's bins.
-  claim if result is :unmixed(_) { @header.leaves_no_grains_out(line) }
+  claim if result is :unmixed(_) { leaves_no_grains_out(@header, line) }
   claim if result is :unmixed(_) { @header.edges == unmixer.edges }
 
   // Every line is checked for being another header, and the header stays the first one.
@@ -44,25 +45,25 @@ pub fn Table.answer(edit self, unmixer: Unmixer, line_number: Int, line: [u8]) -
   // Only the header's own rows are read by it, and any other line is refused.
   spec is_own_row = (old @header).kind_of(line) is :row and (old @different_line) is none
   claim if is_own_row {
-    Header.grab_in.calls.size == 1 and (Header.grab_in failed _ or Unmixer.unmix called)
+    grab_in.calls.size == 1 and (grab_in failed _ or Unmixer.unmix called)
   } else {
-    Header.grab_in never called and result is :refused(_)
+    grab_in never called and result is :refused(_)
   }
 
   // A row that can't be read is refused. Any other has the status that its own grab earned.
-  claim before Header.grab_in(by, read) { identical(by, old @header) and read == line }
-  claim every Header.grab_in(_, _) failed e { result == :refused(e.reason) }
+  claim before grab_in(by, read) { identical(by, old @header) and read == line }
+  claim every grab_in(_, _) failed e { result == :refused(e.reason) }
   claim before Unmixer.unmix(_, unmixed) {
-    any Header.grab_in(_, _) returned grab { identical(unmixed, grab) }
+    any grab_in(_, _) returned grab { identical(unmixed, grab) }
   }
 
   // The solver only sees the amounts that were read from this row, and only if its bins match.
-  claim every Header.grab_in(_, _) returned grab {
+  claim every grab_in(_, _) returned grab {
     if not grab.has_bins(unmixer.edges) { result is :refused(_) }
   }
 
   claim before EndMembers.fit(_, amounts) {
-    any Header.grab_in(_, _) returned grab {
+    any grab_in(_, _) returned grab {
       grab.has_bins(unmixer.edges) and identical(amounts, grab.amounts)
     }
   }
@@ -78,6 +79,6 @@ pub fn Table.answer(edit self, unmixer: Unmixer, line_number: Int, line: [u8]) -
     return :refused("it's under a different header (line {number})")
   }
 
-  grab = @header.grab_in(line) catch e { return :refused(e.reason) }
+  grab = grab_in(@header, line) catch e { return :refused(e.reason) }
   unmixer.unmix(grab)
 }

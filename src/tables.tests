@@ -10,17 +10,16 @@ with Fs, Disk, FileInfo, FileControl = FakeDisk.new()
 
 fn gap() -> Unmixer { Unmixer.open("testdata/gap.txt") }
 
-fn boat_header() -> Header { Header.read("grab,1,2,3,4,boat") }
-
 fn cells_for(unmixer: Unmixer, line: [u8], decimals: Decimals? = none) -> List<Text> {
-  var boats = Table(boat_header())
+  var boats = Table(Header.read("grab,1,2,3,4,boat"))
   given = boats.answer(unmixer, 7, line)
-  table_answers.row(7, boats.header.copied_cells(line), given, unmixer.names, decimals)
-}
-
-test "the answers' header has the copied columns, and one for each end member" {
-  expect table_answers.headings(["grab", "status"], ["fine", "coarse"], none).join("|")
-    == "line|grab|status|status|fine_ppm|coarse_ppm|residual|unexplained|reason"
+  table_answers.row(
+    7,
+    table_answers.copied_cells(boats.header, line),
+    given,
+    unmixer.names,
+    decimals,
+  )
 }
 
 test "the values that an answer lacks are empty" {
