@@ -1,3 +1,5 @@
+import ./helpers { Damage }
+
 test "a grab is read, and a lab's other fields are skipped" {
   expect Grab.read(`{"grab":"G1","depth":40,"edges":[1,2.0,4e0],"amounts":[0.5,3]}`)
     == Grab { name: "G1", edges: [1.0, 2.0, 4.0], amounts: [0.5, 3.0] }
@@ -112,14 +114,10 @@ const plain_faults = [
 test "whatever is wrong with a line, its reason says that and gives no advice" (
   place: Place?,
   value: Value,
-  damage: (u8, u8?)?,
+  damage: Damage?,
 ) {
-  var line = (place?.line else "_").bytes.replace("_", value.json)
-  if damage is some((position, byte)) {
-    at = Int(position) % line.size
-    if byte is some(replacement) { line[at] = replacement } else { line.truncate(at) }
-  }
-
+  whole = (place?.line else "_").bytes.replace("_", value.json)
+  line = damage?.done_to(whole) else whole
   _ = Grab.read(line) catch e {
     fault = e.reason.cut_text(`": `).1 else e.reason
     words = fault.bytes.filter(byte => not byte.is_digit()).utf8_lossy()

@@ -1,4 +1,5 @@
 import system { FakeDisk }
+import ./helpers { Damage, gap }
 import ./json_service
 import ./percents { Decimals }
 import ./rows
@@ -8,18 +9,11 @@ import ./table_answers
 // The library reads the real testdata/, so this disk can be empty.
 with Fs, Disk, FileInfo, FileControl = FakeDisk.new()
 
-fn gap() -> Unmixer { Unmixer.open("testdata/gap.txt") }
-
 fn cells_for(unmixer: Unmixer, line: [u8], decimals: Decimals? = none) -> List<Text> {
   var boats = Table(Header.read("grab,1,2,3,4,boat"))
   given = boats.answer(unmixer, 7, line)
-  table_answers.row(
-    7,
-    table_answers.copied_cells(boats.header, line),
-    given,
-    unmixer.names,
-    decimals,
-  )
+  copied = table_answers.copied_cells(boats.header, line)
+  table_answers.row(7, copied, given, unmixer.names, decimals)
 }
 
 test "the values that an answer lacks are empty" {
@@ -66,14 +60,10 @@ test "a row gets the answer that its grab gets as JSON" (
 }
 
 test "a damaged row gets a whole row that reads back, and never troubles the solver" (
-  position: u8,
-  byte: u8?,
+  damage: Damage,
   decimals: Decimals?,
 ) {
-  var line = copy `"G""1",.5,"1e2",20,,"Ærø, II"`.bytes
-  at = Int(position) % line.size
-  if byte is some(replacement) { line[at] = replacement } else { line.truncate(at) }
-
+  line = damage.done_to(`"G""1",.5,"1e2",20,,"Ærø, II"`)
   cells = cells_for(gap(), line, decimals)
   expect cells.size == 9 and cells[3] != "failed"
   expect rows.split(rows.join(cells)).cells == cells.map(cell => copy cell.bytes)

@@ -1,12 +1,11 @@
 import glue
 import sim
 import system { FakeDisk }
+import ./helpers { gap }
 import ./solver { Fit, Solver }
 
 // The library reads the real testdata/, so this disk can be empty.
 with Fs, Disk, FileInfo, FileControl = FakeDisk.new()
-
-fn gap() -> Unmixer { Unmixer.open("testdata/gap.txt") }
 
 fn grab_of(amounts: [F64]) -> Grab { Grab { name: "G1", edges: [1.0, 2.0, 3.0, 4.0], amounts } }
 
