@@ -4,6 +4,13 @@ import server/scenarios { CommandResult, becomes_true, run_command, start_comman
 
 fn with_tool(scene: fn()) { scenarios.run(main, autostart: false, scene) }
 
+// Sends all of the input, and waits for the program to end.
+fn run(args: Str, input: Str = "") -> CommandResult {
+  var ended: CommandResult? = none
+  with_tool(() => ended = run_command(args, input: input))
+  ended else panic("the scene didn't run")
+}
+
 fn lines(texts: [Str]) -> Text { texts.map(text => "{text}\n").join("") }
 
 const good_grab = `{"grab":"G1","edges":[1,2,3,4],"amounts":[1,1,2]}`
@@ -35,10 +42,7 @@ test "a broad grab that nothing explains has a small residual, but shows as unex
     `{"line":1,"grab":"broad","status":"unmixed","ppm":{"silt":1000000},`
       + `"residual":0.1400211447894154,"unexplained":990099}`,
   ])
-  with_tool(() => {
-    expect run_command("testdata/one_of_51_bins.txt", input: input)
-      == CommandResult { exit_code: 0, stdout }
-  })
+  expect run("testdata/one_of_51_bins.txt", input) == CommandResult { exit_code: 0, stdout }
 }
 
 test "what's unexplained is in whole parts per million, and only in an unmixed answer"
@@ -59,9 +63,7 @@ test "what's unexplained is in whole parts per million, and only in an unmixed a
       + `"residual":0.9999000000000001,"unexplained":999900}`,
     `{"line":5,"grab":"G5","status":"refused","reason":"no end member has grains of its sizes"}`,
   ])
-  with_tool(() => {
-    expect run_command("testdata/gap.txt", input: input) == CommandResult { exit_code: 1, stdout }
-  })
+  expect run("testdata/gap.txt", input) == CommandResult { exit_code: 1, stdout }
 }
 
 // G1's fit is 0.9 and 0.3 in the first two bins, and G2's is 0.3 and 0.1.
@@ -74,10 +76,7 @@ test "a bin that has less in the grab than in the fit adds nothing to what's une
     `{"line":2,"grab":"G2","status":"unmixed","ppm":{"mud":1000000},`
       + `"residual":0.9486832980505139,"unexplained":900000}`,
   ])
-  with_tool(() => {
-    expect run_command("testdata/lone_mud.txt", input: input)
-      == CommandResult { exit_code: 0, stdout }
-  })
+  expect run("testdata/lone_mud.txt", input) == CommandResult { exit_code: 0, stdout }
 }
 
 test "a grab that's only in the faint tail of a curve is unmixed" with scenarios {
@@ -86,10 +85,7 @@ test "a grab that's only in the faint tail of a curve is unmixed" with scenarios
     `{"line":1,"grab":"gravel","status":"unmixed","ppm":{"mud":0,"sand":1000000},`
       + `"residual":1,"unexplained":1000000}`,
   ])
-  with_tool(() => {
-    expect run_command("testdata/faint_tail.txt", input: input)
-      == CommandResult { exit_code: 0, stdout }
-  })
+  expect run("testdata/faint_tail.txt", input) == CommandResult { exit_code: 0, stdout }
 }
 
 test "a refused grab is named, and the service goes on" with scenarios {
@@ -108,9 +104,7 @@ test "a refused grab is named, and the service goes on" with scenarios {
     `{"line":5,"grab":"G\n4","status":"unmixed","ppm":{"fine":0,"coarse":1000000},`
       + `"residual":0,"unexplained":0}`,
   ])
-  with_tool(() => {
-    expect run_command("testdata/gap.txt", input: input) == CommandResult { exit_code: 1, stdout }
-  })
+  expect run("testdata/gap.txt", input) == CommandResult { exit_code: 1, stdout }
 }
 
 test "a null is refused with no advice for programmers" with scenarios {
@@ -124,9 +118,7 @@ test "a null is refused with no advice for programmers" with scenarios {
     `{"line":2,"grab":"G2","status":"refused","reason":"\"amounts\": is null"}`,
     `{"line":3,"grab":"G3","status":"refused","reason":"\"amounts[1]\": is null"}`,
   ])
-  with_tool(() => {
-    expect run_command("testdata/gap.txt", input: input) == CommandResult { exit_code: 1, stdout }
-  })
+  expect run("testdata/gap.txt", input) == CommandResult { exit_code: 1, stdout }
 }
 
 test "a NaN or an Infinity is refused with no advice to send something else" with scenarios {
@@ -141,9 +133,7 @@ test "a NaN or an Infinity is refused with no advice to send something else" wit
     `{"line":2,"grab":"B","status":"refused","reason":"` + fault + ` 41"}`,
     `{"line":3,"grab":"C","status":"refused","reason":"` + fault + ` 20"}`,
   ])
-  with_tool(() => {
-    expect run_command("testdata/shelf.txt", input: input) == CommandResult { exit_code: 1, stdout }
-  })
+  expect run("testdata/shelf.txt", input) == CommandResult { exit_code: 1, stdout }
 }
 
 table Line | text: Str {
@@ -180,30 +170,22 @@ test "each line that isn't blank is answered once, in order" (
   }
 
   exit_code: u8 = if sent.any(line => line is :zeros | :comment) { 1 } else { 0 }
-  with_tool(() => {
-    expect run_command("testdata/gap.txt", input: input) == CommandResult { exit_code, stdout }
-  })
+  expect run("testdata/gap.txt", input) == CommandResult { exit_code, stdout }
 }
 
 test "the service doesn't start with a bad end-member file" with scenarios {
   stderr = "unmix: testdata/bad/zeros.txt: line 2: amounts can't be negative, or all zero\n"
-  with_tool(() => {
-    expect run_command("testdata/bad/zeros.txt") == CommandResult { exit_code: 2, stderr }
-  })
+  expect run("testdata/bad/zeros.txt") == CommandResult { exit_code: 2, stderr }
 }
 
 test "no grab is answered if the end members can't be told apart" with scenarios {
-  shelf_grab = `{"grab":"NS-041","edges":[0.5,4,16,63,125,250,500],"amounts":[12,15,19,17,24,13]}`
   (file, member, input) = each(
-    ("till", "till", lines([shelf_grab])),
+    ("till", "till", lines([ns_041])),
     ("crossed", "d", grab_line("G1", [1, 1, 1, 1])),
     ("just_too_alike", "clay", grab_line("G1", [1, 0, 0])),
   )
   stderr = "unmix: testdata/bad/{file}.txt: {member} can't be told apart from the others\n"
-  with_tool(() => {
-    expect run_command("testdata/bad/{file}.txt", input: input)
-      == CommandResult { exit_code: 2, stderr }
-  })
+  expect run("testdata/bad/{file}.txt", input) == CommandResult { exit_code: 2, stderr }
 }
 
 test "end members that can just be told apart are used" with scenarios {
@@ -213,10 +195,7 @@ test "end members that can just be told apart are used" with scenarios {
       + perfect_fit
       + "}",
   ])
-  with_tool(() => {
-    expect run_command("testdata/just_apart.txt", input: input)
-      == CommandResult { exit_code: 0, stdout }
-  })
+  expect run("testdata/just_apart.txt", input) == CommandResult { exit_code: 0, stdout }
 }
 
 test "the service stops if nobody is reading its answers" with scenarios {
@@ -225,13 +204,6 @@ test "the service stops if nobody is reading its answers" with scenarios {
     service.close_output()
     service.type_text(lines([good_grab]))
     expect service.wait_for_exit(5s) == 3
-  })
-}
-
-fn expect_table(members: Str, input: Str, exit_code: u8, stdout: Str) {
-  with_tool(() => {
-    expect run_command("--table testdata/{members}.txt", input: input)
-      == CommandResult { exit_code, stdout }
   })
 }
 
@@ -248,7 +220,7 @@ test "a table is answered with a table, which keeps its other columns" with scen
     "3,NS-042,54.1310,3.0810,58.5,unmixed,765288,210439,24273,0.019210328911711618,20443,",
     "4,NS-043,54.1420,3.0870,22.0,unmixed,0,0,1000000,0.4199362795392171,380986,",
   ])
-  expect_table("shelf", input, 0, stdout)
+  expect run("--table testdata/shelf.txt", input) == CommandResult { exit_code: 0, stdout }
 }
 
 test "a spreadsheet's table keeps its byte order mark, and the text of its cells" with scenarios {
@@ -266,7 +238,8 @@ test "a spreadsheet's table keeps its byte order mark, and the text of its cells
     `3,"Sørlandet, 3", kept ,"said ""shelly""",,unmixed,500000,500000,0,0,`,
     `6,007,new,"5"" core",63,unmixed,0,1000000,0.3535533905932738,250000,`,
   ])
-  expect_table("comma_phi", sent.join("\r\n"), 0, stdout)
+  expect run("--table testdata/comma_phi.txt", sent.join("\r\n"))
+    == CommandResult { exit_code: 0, stdout }
 }
 
 test "a row that can't be read is refused, and doesn't affect the next" with scenarios {
@@ -292,7 +265,7 @@ test "a row that can't be read is refused, and doesn't affect the next" with sce
     "8, ,ok,Tern,refused,,,,,its name is blank",
     "9,,,,refused,,,,,cell 1 has a broken quote",
   ])
-  expect_table("two", input, 1, stdout)
+  expect run("--table testdata/two.txt", input) == CommandResult { exit_code: 1, stdout }
 }
 
 const two_header = "line,grab,boat,status,mud_ppm,sand_ppm,residual,unexplained,reason"
@@ -324,7 +297,7 @@ test "a row's amounts have to be numbers, and then a distribution" with scenario
     "10,G9,Tern,refused,,,,,amount 5 isn't a number",
     "11,G10,Tern,unmixed,500000,500000,0.5,500000,",
   ])
-  expect_table("two", input, 1, stdout)
+  expect run("--table testdata/two.txt", input) == CommandResult { exit_code: 1, stdout }
 }
 
 test "a header with the wrong edges gets each row refused by name" with scenarios {
@@ -340,7 +313,7 @@ test "a header with the wrong edges gets each row refused by name" with scenario
     "3,G2,Tern,refused,,,,,amount 3 isn't a number",
     `4,G3,Skua,refused,,,,,"its bins don't match: edge 3 is 62.5, and the file's is 63"`,
   ])
-  expect_table("two", input, 1, stdout)
+  expect run("--table testdata/two.txt", input) == CommandResult { exit_code: 1, stdout }
 }
 
 const shelf_results = "status,mud_ppm,silt_ppm,sand_ppm,residual,unexplained,reason"
@@ -367,7 +340,7 @@ test "a row with grains under an open-ended heading is refused" with scenarios {
     "7,F,0,-3,refused,,,,,,its bins don't match: it has an amount under >500",
     "8,G,0,-0,refused,,,,,,amount 2 is negative",
   ])
-  expect_table("shelf", input, 1, stdout)
+  expect run("--table testdata/shelf.txt", input) == CommandResult { exit_code: 1, stdout }
 }
 
 test "an open-ended heading isn't the first, has a digit and begins with its sign" with scenarios {
@@ -383,7 +356,7 @@ test "an open-ended heading isn't the first, has a digit and begins with its sig
     "3,B,soft,46,1e-3,0,refused,,,,,,its bins don't match: it has an amount under ≥ 500 µm",
     `4,C,,46,,7,refused,,,,,,"its bins don't match: it has an amount under ≤0,5"`,
   ])
-  expect_table("shelf", input, 1, stdout)
+  expect run("--table testdata/shelf.txt", input) == CommandResult { exit_code: 1, stdout }
 }
 
 const ns_042_results = "unmixed,765288,210439,24273,0.019210328911711618,20443,"
@@ -412,7 +385,7 @@ test "the rows under a different header are refused, up to the next header" with
     "9,Sample,refused,,,,,,it's another header",
     "10,E,{ns_042_results}",
   ])
-  expect_table("shelf", input, 1, stdout)
+  expect run("--table testdata/shelf.txt", input) == CommandResult { exit_code: 1, stdout }
 }
 
 test "headers are compared by their cells' text, and a grab may have the first heading as its name"
@@ -433,7 +406,7 @@ test "headers are compared by their cells' text, and a grab may have the first h
     "5,\u{feff}Sample,lon,lat,refused,,,,,,it's another header",
     "6,C,3.2,54.3,refused,,,,,,it's under a different header (line 5)",
   ])
-  expect_table("shelf", input, 1, stdout)
+  expect run("--table testdata/shelf.txt", input) == CommandResult { exit_code: 1, stdout }
 }
 
 test "another header is recognized even if the first heading is empty" with scenarios {
@@ -451,7 +424,7 @@ test "another header is recognized even if the first heading is empty" with scen
     "4,,refused,,,,,,it's another header",
     "5,C,refused,,,,,,it's under a different header (line 4)",
   ])
-  expect_table("shelf", input, 1, stdout)
+  expect run("--table testdata/shelf.txt", input) == CommandResult { exit_code: 1, stdout }
 }
 
 test "nothing is printed for a bad header, and the end-member file's faults come first"
@@ -461,20 +434,15 @@ test "nothing is printed for a bad header, and the end-member file's faults come
     ("two", "can't use the table's header: it has 0 edges, and needs at least 2"),
     ("bad/till", "testdata/bad/till.txt: till can't be told apart from the others"),
   )
-  with_tool(() => {
-    expect run_command("--table testdata/{members}.txt", input: input)
-      == CommandResult { exit_code: 2, stderr: "unmix: {reason}\n" }
-  })
+  expect run("--table testdata/{members}.txt", input)
+    == CommandResult { exit_code: 2, stderr: "unmix: {reason}\n" }
 }
 
 test "a table whose lines end in a lone carriage return is refused" with scenarios {
   input = "grab,2,16,63,500,2000,boat\rG1,1,1,2,0,,Tern\rG2,1,1,4,0,,Skua\r"
   stderr = "unmix: can't use the table's header: "
     + "it has a lone carriage return, and lines have to end in LF or CRLF\n"
-  with_tool(() => {
-    expect run_command("--table testdata/two.txt", input: input)
-      == CommandResult { exit_code: 2, stderr }
-  })
+  expect run("--table testdata/two.txt", input) == CommandResult { exit_code: 2, stderr }
 }
 
 test "a carriage return at the header's end, or anywhere in a row, is copied" with scenarios {
@@ -483,41 +451,40 @@ test "a carriage return at the header's end, or anywhere in a row, is copied" wi
     "line,grab,\"boat\r\",status,mud_ppm,sand_ppm,residual,unexplained,reason",
     "2,G1,\"Te\rrn\",unmixed,500000,500000,0,0,",
   ])
-  expect_table("two", input, 0, stdout)
+  expect run("--table testdata/two.txt", input) == CommandResult { exit_code: 0, stdout }
 }
 
 test "a table with no rows gets just a header" with scenarios {
   stdout = "line,grab,status,mud_ppm,sand_ppm,residual,unexplained,reason\n"
-  expect_table("two", "\ngrab,2,16,63,500,2000\n,,,,,\n", 0, stdout)
+  expect run("--table testdata/two.txt", "\ngrab,2,16,63,500,2000\n,,,,,\n")
+    == CommandResult { exit_code: 0, stdout }
 }
 
 test "with no rows, a header's edges still only have to be the same numbers as the file's"
     with scenarios {
   stdout = "line,grab,status,löss_ppm,gravel_ppm,residual,unexplained,reason\n"
-  expect_table("windows_phi", "grab,4.0,-0,-15e-1\n", 0, stdout)
+  expect run("--table testdata/windows_phi.txt", "grab,4.0,-0,-15e-1\n")
+    == CommandResult { exit_code: 0, stdout }
 }
 
 const no_rows_message = "unmix: the table has no rows, and its header's edges aren't the file's\n"
 
 test "a lone row is taken as a header, but doesn't pass for a success" with scenarios {
   stdout = lines(["line,NS-041,,{shelf_results}"])
-  with_tool(() => {
-    expect run_command("--table testdata/shelf.txt", input: "NS-041,12,15,19,17,24,13,\n\n")
-      == CommandResult { exit_code: 1, stdout, stderr: no_rows_message }
-  })
+  expect run("--table testdata/shelf.txt", "NS-041,12,15,19,17,24,13,\n\n")
+    == CommandResult { exit_code: 1, stdout, stderr: no_rows_message }
 }
 
 test "another header doesn't count as a row" with scenarios {
   input = "NS-041,12,15,19,17,24,13,\n".repeat(2)
   stdout = lines(["line,NS-041,,{shelf_results}", "2,NS-041,,refused,,,,,,it's another header"])
-  with_tool(() => {
-    expect run_command("--table testdata/shelf.txt", input: input)
-      == CommandResult { exit_code: 1, stdout, stderr: no_rows_message }
-  })
+  expect run("--table testdata/shelf.txt", input)
+    == CommandResult { exit_code: 1, stdout, stderr: no_rows_message }
 }
 
 test "a blank table gets nothing" with scenarios {
-  expect_table("two", each("", "\u{feff}") + each("", "\n , ,\r\n"), 0, "")
+  input = each("", "\u{feff}") + each("", "\n , ,\r\n")
+  expect run("--table testdata/two.txt", input) == CommandResult { exit_code: 0 }
 }
 
 test "a header and a row are each answered while the input is still open" with scenarios {
@@ -544,169 +511,145 @@ test "a header that's shorter than a byte order mark is refused at once" with sc
   })
 }
 
-fn expect_answers(args: Str, input: [Str], exit_code: u8, stdout: [Str]) {
-  with_tool(() => {
-    expect run_command(args, input: lines(input))
-      == CommandResult { exit_code, stdout: lines(stdout) }
-  })
-}
-
 const ns_041 = `{"grab":"NS-041","edges":[0.5,4,16,63,125,250,500],"amounts":[12,15,19,17,24,13]}`
 
-test "percentages take the place of parts per million, and a refusal is as before" with scenarios {
-  expect_answers(
-    "--percent 1 testdata/shelf.txt",
-    [
-      ns_041,
-      `{"grab":"NS-042","edges":[0.5,4,16,62.5,125,250,500],"amounts":[12,15,19,17,24,13]}`,
-      `{"grab":"NS-043","edges":[0.5,4,16,63,125,250,500],"amounts":[0,0,5,20,50,25]}`,
-    ],
-    1,
-    [
-      `{"line":1,"grab":"NS-041","status":"unmixed","percent":{"mud":21.5,"silt":28.5,"sand":50.0},`
-        + `"residual":0.019800774687699793,"unexplained":25056}`,
-      `{"line":2,"grab":"NS-042","status":"refused",`
-        + `"reason":"its bins don't match: edge 4 is 62.5, and the file's is 63"}`,
-      `{"line":3,"grab":"NS-043","status":"unmixed","percent":{"mud":0.0,"silt":0.0,"sand":100.0},`
-        + `"residual":0,"unexplained":0}`,
-    ],
-  )
+test "percentages take the place of parts per million, and a refusal has neither" with scenarios {
+  input = lines([
+    ns_041,
+    `{"grab":"NS-042","edges":[0.5,4,16,62.5,125,250,500],"amounts":[12,15,19,17,24,13]}`,
+    `{"grab":"NS-043","edges":[0.5,4,16,63,125,250,500],"amounts":[0,0,5,20,50,25]}`,
+  ])
+  stdout = lines([
+    `{"line":1,"grab":"NS-041","status":"unmixed","percent":{"mud":21.5,"silt":28.5,"sand":50.0},`
+      + `"residual":0.019800774687699793,"unexplained":25056}`,
+    `{"line":2,"grab":"NS-042","status":"refused",`
+      + `"reason":"its bins don't match: edge 4 is 62.5, and the file's is 63"}`,
+    `{"line":3,"grab":"NS-043","status":"unmixed","percent":{"mud":0.0,"silt":0.0,"sand":100.0},`
+      + `"residual":0,"unexplained":0}`,
+  ])
+  expect run("--percent 1 testdata/shelf.txt", input) == CommandResult { exit_code: 1, stdout }
 }
 
 test "a percentage has all of its decimals" with scenarios {
-  expect_answers(
-    "testdata/two.txt --percent 2",
-    [
-      `{"grab":"G1","edges":[2,16,63,500,2000],"amounts":[1,1,1,0]}`,
-      `{"grab":"G2","edges":[2,16,63,500,2000],"amounts":[1,1,0,2]}`,
-      `{"grab":"G3","edges":[2,16,63,500,2000],"amounts":[7,7,19986,0]}`,
-      `{"grab":"G4","edges":[2,16,63,500,2000],"amounts":[1,1,2,0]}`,
-    ],
-    0,
-    [
-      `{"line":1,"grab":"G1","status":"unmixed","percent":{"mud":66.67,"sand":33.33},`
-        + `"residual":0,"unexplained":0}`,
-      `{"line":2,"grab":"G2","status":"unmixed","percent":{"mud":100.00,"sand":0.00},`
-        + `"residual":0.5,"unexplained":500000}`,
-      `{"line":3,"grab":"G3","status":"unmixed","percent":{"mud":0.07,"sand":99.93},`
-        + `"residual":7.666467083416871e-20,"unexplained":0}`,
-      `{"line":4,"grab":"G4","status":"unmixed","percent":{"mud":50.00,"sand":50.00},`
-        + `"residual":0,"unexplained":0}`,
-    ],
-  )
+  input = lines([
+    `{"grab":"G1","edges":[2,16,63,500,2000],"amounts":[1,1,1,0]}`,
+    `{"grab":"G2","edges":[2,16,63,500,2000],"amounts":[1,1,0,2]}`,
+    `{"grab":"G3","edges":[2,16,63,500,2000],"amounts":[7,7,19986,0]}`,
+    `{"grab":"G4","edges":[2,16,63,500,2000],"amounts":[1,1,2,0]}`,
+  ])
+  stdout = lines([
+    `{"line":1,"grab":"G1","status":"unmixed","percent":{"mud":66.67,"sand":33.33},`
+      + `"residual":0,"unexplained":0}`,
+    `{"line":2,"grab":"G2","status":"unmixed","percent":{"mud":100.00,"sand":0.00},`
+      + `"residual":0.5,"unexplained":500000}`,
+    `{"line":3,"grab":"G3","status":"unmixed","percent":{"mud":0.07,"sand":99.93},`
+      + `"residual":7.666467083416871e-20,"unexplained":0}`,
+    `{"line":4,"grab":"G4","status":"unmixed","percent":{"mud":50.00,"sand":50.00},`
+      + `"residual":0,"unexplained":0}`,
+  ])
+  expect run("testdata/two.txt --percent 2", input) == CommandResult { exit_code: 0, stdout }
 }
 
 test "a percentage with no decimals has no point" with scenarios {
-  expect_answers(
-    "--percent 0 testdata/shelf.txt",
-    [ns_041, `{"grab":"NS-044","edges":[0.5,4,16,63,125,250,500],"amounts":[50,35,15,0,0,0]}`],
-    0,
-    [
-      `{"line":1,"grab":"NS-041","status":"unmixed","percent":{"mud":22,"silt":28,"sand":50},`
-        + `"residual":0.019800774687699793,"unexplained":25056}`,
-      `{"line":2,"grab":"NS-044","status":"unmixed","percent":{"mud":100,"silt":0,"sand":0},`
-        + `"residual":0,"unexplained":0}`,
-    ],
-  )
+  input = lines([
+    ns_041,
+    `{"grab":"NS-044","edges":[0.5,4,16,63,125,250,500],"amounts":[50,35,15,0,0,0]}`,
+  ])
+  stdout = lines([
+    `{"line":1,"grab":"NS-041","status":"unmixed","percent":{"mud":22,"silt":28,"sand":50},`
+      + `"residual":0.019800774687699793,"unexplained":25056}`,
+    `{"line":2,"grab":"NS-044","status":"unmixed","percent":{"mud":100,"silt":0,"sand":0},`
+      + `"residual":0,"unexplained":0}`,
+  ])
+  expect run("--percent 0 testdata/shelf.txt", input) == CommandResult { exit_code: 0, stdout }
 }
 
 test "a table has a column of percentages for each end member" with scenarios {
-  expect_answers(
-    "--table --percent 2 testdata/shelf.txt",
-    [
-      "Sample,lat,lon,0.5,4,16,63,125,250,500,depth m",
-      "NS-041,54.1200,3.0750,12,15,19,17,24,13,,41.0",
-      "NS-042,54.1310,3.0810,40,31,22,6,1,,,58.5",
-      "NS-043,54.1420,3.0870,0,0,5,20,50,25,,22.0",
-    ],
-    1,
-    [
-      "line,Sample,lat,lon,depth m,status,mud_percent,silt_percent,sand_percent,"
-        + "residual,unexplained,reason",
-      "2,NS-041,54.1200,3.0750,41.0,unmixed,21.53,28.47,50.00,0.019800774687699793,25056,",
-      "3,NS-042,54.1310,3.0810,58.5,refused,,,,,,amount 6 isn't a number",
-      "4,NS-043,54.1420,3.0870,22.0,unmixed,0.00,0.00,100.00,0,0,",
-    ],
-  )
+  input = lines([
+    "Sample,lat,lon,0.5,4,16,63,125,250,500,depth m",
+    "NS-041,54.1200,3.0750,12,15,19,17,24,13,,41.0",
+    "NS-042,54.1310,3.0810,40,31,22,6,1,,,58.5",
+    "NS-043,54.1420,3.0870,0,0,5,20,50,25,,22.0",
+  ])
+  stdout = lines([
+    "line,Sample,lat,lon,depth m,status,mud_percent,silt_percent,sand_percent,"
+      + "residual,unexplained,reason",
+    "2,NS-041,54.1200,3.0750,41.0,unmixed,21.53,28.47,50.00,0.019800774687699793,25056,",
+    "3,NS-042,54.1310,3.0810,58.5,refused,,,,,,amount 6 isn't a number",
+    "4,NS-043,54.1420,3.0870,22.0,unmixed,0.00,0.00,100.00,0,0,",
+  ])
+  expect run("--table --percent 2 testdata/shelf.txt", input)
+    == CommandResult { exit_code: 1, stdout }
 }
 
 test "a table of percentages keeps its quoted cells" with scenarios {
-  expect_answers(
-    "--percent 1 --table testdata/two.txt",
-    [
-      "grab,2,16,63,500,2000,\"boat\rname\"\r",
-      "G1,1,1,4,0,,Tern\r",
-      "G2,1,1,9998,0,,Skua\r",
-      "G3,3,3,2,2,,\"Tern, II\"\r",
-    ],
-    0,
-    [
-      "line,grab,\"boat\rname\",status,mud_percent,sand_percent,residual,unexplained,reason",
-      "2,G1,Tern,unmixed,33.3,66.7,0,0,",
-      "3,G2,Skua,unmixed,0.0,100.0,0,0,",
-      `4,G3,"Tern, II",unmixed,75.0,25.0,0.2,200000,`,
-    ],
-  )
+  input = lines([
+    "grab,2,16,63,500,2000,\"boat\rname\"\r",
+    "G1,1,1,4,0,,Tern\r",
+    "G2,1,1,9998,0,,Skua\r",
+    "G3,3,3,2,2,,\"Tern, II\"\r",
+  ])
+  stdout = lines([
+    "line,grab,\"boat\rname\",status,mud_percent,sand_percent,residual,unexplained,reason",
+    "2,G1,Tern,unmixed,33.3,66.7,0,0,",
+    "3,G2,Skua,unmixed,0.0,100.0,0,0,",
+    `4,G3,"Tern, II",unmixed,75.0,25.0,0.2,200000,`,
+  ])
+  expect run("--percent 1 --table testdata/two.txt", input)
+    == CommandResult { exit_code: 0, stdout }
 }
 
 test "nothing is printed unless --percent is given 0, 1 or 2" with scenarios {
   option = "--percent" + each("", "=", " 3", " -1", " 1.0", " 01", " +1", " one", " --table")
   args = each("{option} testdata/two.txt", "testdata/two.txt {option}", "missing.txt {option}")
   input = lines([`{"grab":"G1","edges":[2,16,63,500,2000],"amounts":[1,1,2,0]}`])
-  with_tool(() => {
-    ended = run_command(args, input: input)
-    expect ended.exit_code == 2 and ended.stdout == "" and ended.stderr.contains("--percent")
-  })
+  ended = run(args, input)
+  expect ended.exit_code == 2 and ended.stdout == "" and ended.stderr.contains("--percent")
 }
 
 test "percentages sum to 100 where the nearest wouldn't, and a tie goes to the earlier"
     with scenarios {
-  expect_answers(
-    "--percent 0 testdata/three.txt",
-    [
-      `{"grab":"thirds","edges":[1,2,3,4,5],"amounts":[1,1,1,0]}`,
-      `{"grab":"half","edges":[1,2,3,4,5],"amounts":[1,7,0,0]}`,
-      `{"grab":"later half","edges":[1,2,3,4,5],"amounts":[0,7,1,0]}`,
-      `{"grab":"over","edges":[1,2,3,4,5],"amounts":[207,306,487,0]}`,
-    ],
-    0,
-    [
-      `{"line":1,"grab":"thirds","status":"unmixed","percent":{"clay":34,"silt":33,"sand":33},`
-        + `"residual":0,"unexplained":0}`,
-      `{"line":2,"grab":"half","status":"unmixed","percent":{"clay":13,"silt":87,"sand":0},`
-        + `"residual":0,"unexplained":0}`,
-      `{"line":3,"grab":"later half","status":"unmixed","percent":{"clay":0,"silt":88,"sand":12},`
-        + `"residual":0,"unexplained":0}`,
-      `{"line":4,"grab":"over","status":"unmixed","percent":{"clay":21,"silt":30,"sand":49},`
-        + `"residual":0,"unexplained":0}`,
-    ],
-  )
+  input = lines([
+    `{"grab":"thirds","edges":[1,2,3,4,5],"amounts":[1,1,1,0]}`,
+    `{"grab":"half","edges":[1,2,3,4,5],"amounts":[1,7,0,0]}`,
+    `{"grab":"later half","edges":[1,2,3,4,5],"amounts":[0,7,1,0]}`,
+    `{"grab":"over","edges":[1,2,3,4,5],"amounts":[207,306,487,0]}`,
+  ])
+  stdout = lines([
+    `{"line":1,"grab":"thirds","status":"unmixed","percent":{"clay":34,"silt":33,"sand":33},`
+      + `"residual":0,"unexplained":0}`,
+    `{"line":2,"grab":"half","status":"unmixed","percent":{"clay":13,"silt":87,"sand":0},`
+      + `"residual":0,"unexplained":0}`,
+    `{"line":3,"grab":"later half","status":"unmixed","percent":{"clay":0,"silt":88,"sand":12},`
+      + `"residual":0,"unexplained":0}`,
+    `{"line":4,"grab":"over","status":"unmixed","percent":{"clay":21,"silt":30,"sand":49},`
+      + `"residual":0,"unexplained":0}`,
+  ])
+  expect run("--percent 0 testdata/three.txt", input) == CommandResult { exit_code: 0, stdout }
 }
 
 test "the last --percent is read, and applies to joined tables with open-ended bins"
     with scenarios {
-  expect_answers(
-    "--percent 2 --table --percent 1 testdata/three.txt",
-    [
-      "grab,1,2,3,4,5,>5,pan",
-      "A,1,1,1,0,,1e-999,7",
-      "B,1,1,1,0,,2,0",
-      "grab,1,2,3,4,5,>5,pan",
-      "C,1,0,1,2,,,",
-      "grab,1.0,2,3,4,5,>5,pan",
-      "D,1,0,1,2,,2,",
-    ],
-    1,
-    [
-      "line,grab,>5,pan,status,clay_percent,silt_percent,sand_percent,residual,unexplained,reason",
-      "2,A,1e-999,7,unmixed,33.4,33.3,33.3,0,0,",
-      "3,B,2,0,refused,,,,,,its bins don't match: it has an amount under >5",
-      "4,grab,>5,pan,refused,,,,,,it's another header",
-      "5,C,,,unmixed,50.0,0.0,50.0,0.5,500000,",
-      "6,grab,>5,pan,refused,,,,,,it's another header",
-      "7,D,2,,refused,,,,,,it's under a different header (line 6)",
-    ],
-  )
+  input = lines([
+    "grab,1,2,3,4,5,>5,pan",
+    "A,1,1,1,0,,1e-999,7",
+    "B,1,1,1,0,,2,0",
+    "grab,1,2,3,4,5,>5,pan",
+    "C,1,0,1,2,,,",
+    "grab,1.0,2,3,4,5,>5,pan",
+    "D,1,0,1,2,,2,",
+  ])
+  stdout = lines([
+    "line,grab,>5,pan,status,clay_percent,silt_percent,sand_percent,residual,unexplained,reason",
+    "2,A,1e-999,7,unmixed,33.4,33.3,33.3,0,0,",
+    "3,B,2,0,refused,,,,,,its bins don't match: it has an amount under >5",
+    "4,grab,>5,pan,refused,,,,,,it's another header",
+    "5,C,,,unmixed,50.0,0.0,50.0,0.5,500000,",
+    "6,grab,>5,pan,refused,,,,,,it's another header",
+    "7,D,2,,refused,,,,,,it's under a different header (line 6)",
+  ])
+  expect run("--percent 2 --table --percent 1 testdata/three.txt", input)
+    == CommandResult { exit_code: 1, stdout }
 }
 
 test "a line of commas isn't blank in JSON, and no line affects another" with scenarios {
@@ -734,35 +677,27 @@ test "a line of commas isn't blank in JSON, and no line affects another" with sc
     `{"line":9,"grab":"A","status":"unmixed","ppm":{"clay":0,"silt":0,"sand":1000000},`
       + `"residual":0,"unexplained":0}`,
   ])
-  with_tool(() => {
-    expect run_command("testdata/three.txt", input: sent.join("\n"))
-      == CommandResult { exit_code: 1, stdout }
-  })
+  expect run("testdata/three.txt", sent.join("\n")) == CommandResult { exit_code: 1, stdout }
 }
 
 test "falling edges have to be sent in the file's order" with scenarios {
-  expect_answers(
-    "testdata/commented_phi.txt",
-    [
-      `{"grab":"A","edges":[4,0,-1.5],"amounts":[3,1]}`,
-      `{"grab":"B","edges":[-1.5,0,4],"amounts":[1,3]}`,
-    ],
-    1,
-    [
-      `{"line":1,"grab":"A","status":"unmixed","ppm":{"löss":750000,"gravel":250000},`
-        + `"residual":0,"unexplained":0}`,
-      `{"line":2,"grab":"B","status":"refused",`
-        + `"reason":"its bins don't match: edge 1 is -1.5, and the file's is 4"}`,
-    ],
-  )
+  input = lines([
+    `{"grab":"A","edges":[4,0,-1.5],"amounts":[3,1]}`,
+    `{"grab":"B","edges":[-1.5,0,4],"amounts":[1,3]}`,
+  ])
+  stdout = lines([
+    `{"line":1,"grab":"A","status":"unmixed","ppm":{"löss":750000,"gravel":250000},`
+      + `"residual":0,"unexplained":0}`,
+    `{"line":2,"grab":"B","status":"refused",`
+      + `"reason":"its bins don't match: edge 1 is -1.5, and the file's is 4"}`,
+  ])
+  expect run("testdata/commented_phi.txt", input) == CommandResult { exit_code: 1, stdout }
 }
 
 test "a repeated name is reported before a copied curve or a bad header" with scenarios {
   stderr = "unmix: testdata/bad/copy_then_repeated.txt: line 4: the name is already in use\n"
-  with_tool(() => {
-    expect run_command("--table testdata/bad/copy_then_repeated.txt", input: "grab;1;2;3\n")
-      == CommandResult { exit_code: 2, stderr }
-  })
+  expect run("--table testdata/bad/copy_then_repeated.txt", "grab;1;2;3\n")
+    == CommandResult { exit_code: 2, stderr }
 }
 
 test "with no rows, it's the first header's edges that have to be the file's" with scenarios {
@@ -770,32 +705,27 @@ test "with no rows, it's the first header's edges that have to be the file's" wi
     "line,grab,status,clay_ppm,silt_ppm,sand_ppm,residual,unexplained,reason",
     "2,grab,refused,,,,,,it's another header",
   ])
-  with_tool(() => {
-    expect run_command("--table testdata/three.txt", input: "grab,1,2,3,4,6\ngrab,1,2,3,4,5\n")
-      == CommandResult { exit_code: 1, stdout, stderr: no_rows_message }
-  })
+  expect run("--table testdata/three.txt", "grab,1,2,3,4,6\ngrab,1,2,3,4,5\n")
+    == CommandResult { exit_code: 1, stdout, stderr: no_rows_message }
 }
 
 test "a byte order mark after a blank export is part of the first heading" with scenarios {
-  expect_answers(
-    "--table testdata/three.txt",
-    [
-      "\u{feff}\r",
-      "\u{feff}grab,1,2,3,4,5,boat",
-      "A,1,0,1,0,,Tern",
-      "\u{feff}grab,1,2,3,4,5,\"boat",
-      "B,1,0,1,0,,Tern",
-      "\u{feff}grab,1,2,3,4,5,boat",
-      "C,0,1,0,0,,Skua",
-    ],
-    1,
-    [
-      "\u{feff}line,\u{feff}grab,boat,status,clay_ppm,silt_ppm,sand_ppm,residual,unexplained,reason",
-      "3,A,Tern,unmixed,500000,0,500000,0,0,",
-      "4,\u{feff}grab,,refused,,,,,,it's another header",
-      "5,B,Tern,refused,,,,,,it's under a different header (line 4)",
-      "6,\u{feff}grab,boat,refused,,,,,,it's another header",
-      "7,C,Skua,unmixed,0,1000000,0,0,0,",
-    ],
-  )
+  input = lines([
+    "\u{feff}\r",
+    "\u{feff}grab,1,2,3,4,5,boat",
+    "A,1,0,1,0,,Tern",
+    "\u{feff}grab,1,2,3,4,5,\"boat",
+    "B,1,0,1,0,,Tern",
+    "\u{feff}grab,1,2,3,4,5,boat",
+    "C,0,1,0,0,,Skua",
+  ])
+  stdout = lines([
+    "\u{feff}line,\u{feff}grab,boat,status,clay_ppm,silt_ppm,sand_ppm,residual,unexplained,reason",
+    "3,A,Tern,unmixed,500000,0,500000,0,0,",
+    "4,\u{feff}grab,,refused,,,,,,it's another header",
+    "5,B,Tern,refused,,,,,,it's under a different header (line 4)",
+    "6,\u{feff}grab,boat,refused,,,,,,it's another header",
+    "7,C,Skua,unmixed,0,1000000,0,0,0,",
+  ])
+  expect run("--table testdata/three.txt", input) == CommandResult { exit_code: 1, stdout }
 }
