@@ -13,7 +13,7 @@ import time
 from pathlib import Path
 
 sys.path.insert(0, str(Path(__file__).resolve().parent.parent / "test"))
-from service import Service
+from support.service import Service
 
 signal.alarm(180)  # A grab that's never answered fails the test.
 os.environ["PROGRAM"] = os.path.abspath(os.environ["PROGRAM"])

@@ -6,7 +6,7 @@ import signal
 import time
 from pathlib import Path
 
-from service import Service, TableService
+from support.service import Service, TableService
 
 MEMBERS = """edges 0.5 4 16 63 125 250 500
 mud  50 35 15  0  0  0

@@ -4,13 +4,12 @@
 None may fail. Each is unmixed, unless its overlap is too small for a float.
 """
 import json
-import os
 import random
-import subprocess
 from collections import Counter
 from fractions import Fraction
 
-from model import dot, normalized, too_alike
+from support.exact_model import dot, normalized, too_alike
+from support.program import grab_line, run, write_members
 
 rng = random.Random(1)
 
@@ -36,12 +35,8 @@ for _ in range(150):
     grabs = [[faint() for _ in range(fine)] + strong(coarse) for _ in range(30)]
 
     edges = list(range(fine + coarse + 1))
-    with open("members.txt", "w") as file:
-        print("edges", *edges, file=file)
-        for i, curve in enumerate(curves):
-            print(f"em{i}", *curve, file=file)
-    sent = "".join(json.dumps({"grab": "G", "edges": edges, "amounts": grab}) + "\n" for grab in grabs)
-    result = subprocess.run([os.environ["PROGRAM"], "members.txt"], input=sent, text=True, capture_output=True)
+    write_members(edges, curves)
+    result = run("".join(grab_line(edges, grab) for grab in grabs))
 
     for grab, answer in zip(grabs, map(json.loads, result.stdout.splitlines()), strict=True):
         overlap = max(dot(normalized(curve), normalized(grab)) for curve in curves)

@@ -6,7 +6,7 @@ import signal
 import subprocess
 from pathlib import Path
 
-from service import Service
+from support.service import Service
 
 MEMBERS = "edges 1 2 3 4\nfine 1 0 0\ncoarse 0 0 1\n"
 GRAB = {"grab": "G1", "edges": [1, 2, 3, 4], "amounts": [1, 1, 2]}

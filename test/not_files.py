@@ -5,13 +5,14 @@ import socket
 import subprocess
 from pathlib import Path
 
+from support.program import run
+
 MEMBERS = "edges 1 2 3 4\nfine 1 0 0\ncoarse 0 0 1\n"
 
 
 def expect_refused(path, **options):
     """Only a hang takes as long as this time limit."""
-    ended = subprocess.run([os.environ["PROGRAM"], path], input=MEMBERS, text=True, capture_output=True,
-                           timeout=20, **options)
+    ended = run(MEMBERS, members=path, timeout=20, **options)
     message = f"unmix: {path}: it has to be an ordinary file, to be read again after a crash\n"
 
     # Stet's runtime has a note of its own about a path that it can't grant to the sandbox.

@@ -10,10 +10,10 @@ import random
 import signal
 import time
 from itertools import combinations
-from pathlib import Path
 
-from model import dot, most_alike, normalized
-from service import Service, TableService
+from support.exact_model import dot, most_alike, normalized
+from support.program import MEMBERS_FILE, write_members
+from support.service import Service, TableService
 
 SHAPES = {
     "mud": [50, 35, 15, 0, 0, 0],
@@ -34,8 +34,7 @@ EDGES = list(range(len(CURVES[0]) + 1))
 
 signal.alarm(120)  # A hang fails the test.
 rng = random.Random(1)
-rows = {"edges": EDGES, **dict(zip(SHAPES, CURVES))}
-Path("members.txt").write_text("".join(f"{name} {' '.join(map(str, row))}\n" for name, row in rows.items()))
+write_members(EDGES, CURVES, list(SHAPES))
 
 
 def mix(weights):
@@ -65,7 +64,7 @@ samples = [*CURVES, *thirds, *(exact_mix() for _ in range(30)), *(half_unexplain
            *([rng.random() for _ in EDGES[1:]] for _ in range(30))]
 grabs = [{"grab": f"G{i}", "edges": EDGES, "amounts": amounts} for i, amounts in enumerate(samples)]
 
-undisturbed = Service("members.txt")
+undisturbed = Service(MEMBERS_FILE)
 expected = {grab["grab"]: undisturbed.ask(grab) for grab in grabs}
 assert undisturbed.finish() == 0
 
@@ -108,5 +107,5 @@ def check_crashes(service):
     assert service.finish() == 0
 
 
-check_crashes(Service("members.txt"))
-check_crashes(TableService("members.txt", EDGES))
+check_crashes(Service(MEMBERS_FILE))
+check_crashes(TableService(MEMBERS_FILE, EDGES))

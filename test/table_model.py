@@ -6,13 +6,11 @@ in parts per million.
 """
 import json
 import math
-import os
 import random
 import re
-import subprocess
-from pathlib import Path
 
-from model import percentages
+from support.exact_model import percentages
+from support.program import run, write_members
 
 MARK = b"\xef\xbb\xbf"
 NAMES = ["mud", 'sand,"grey"']
@@ -21,11 +19,7 @@ NUMBER = re.compile(r" *[+-]?([0-9]+\.?[0-9]*|\.[0-9]+)([eE][+-]?[0-9]+)? *")
 OPEN_ENDED = re.compile(r" *[<>≤≥].*[0-9]", re.DOTALL)
 
 rng = random.Random(1)
-Path("members.txt").write_text(f"edges 1 2 4 8\n{NAMES[0]} 3 1 0\n{NAMES[1]} 1 3 0\n")
-
-
-def run(sent, *options):
-    return subprocess.run([os.environ["PROGRAM"], *options, "members.txt"], input=sent, capture_output=True)
+write_members([1, 2, 4, 8], [[3, 1, 0], [1, 3, 0]], NAMES)
 
 
 def read(line):

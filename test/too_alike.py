@@ -1,12 +1,11 @@
 #!/usr/bin/env python3
 """Checks that the built program, $PROGRAM, refuses just the files that the exact model calls too alike."""
 import json
-import os
 import random
 import re
-import subprocess
 
-from model import dot, either_side_of_limit, too_alike
+from support.exact_model import dot, either_side_of_limit, too_alike
+from support.program import grab_line, run, write_members
 
 # A development build logs this, with its callers, if reading a large file takes over 100 ms.
 SLOW_CALL_NOTE = re.compile(r"A task has held its core .*\n((  .*|in a task whose parent is at)\n)+")
@@ -17,12 +16,8 @@ rng = random.Random(1)
 def check(curves, at_fault):
     """Any of the end members at these positions may be the one that's named."""
     edges = list(range(len(curves[0]) + 1))
-    with open("members.txt", "w") as file:
-        print("edges", *edges, file=file)
-        for i, curve in enumerate(curves):
-            print(f"em{i}", *curve, file=file)
-    grab = json.dumps({"grab": "G", "edges": edges, "amounts": curves[0]})
-    ended = subprocess.run([os.environ["PROGRAM"], "members.txt"], input=grab, text=True, capture_output=True)
+    write_members(edges, curves)
+    ended = run(grab_line(edges, curves[0]))
 
     logged = SLOW_CALL_NOTE.sub("", ended.stderr)
     context = (curves, at_fault, ended)

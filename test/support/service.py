@@ -7,6 +7,8 @@ import subprocess
 import time
 from pathlib import Path
 
+from .program import command
+
 
 def children(pid):
     listings = Path(f"/proc/{pid}/task").glob("*/children")
@@ -14,8 +16,8 @@ def children(pid):
 
 
 class Service:
-    def __init__(self, *args):
-        self.process = subprocess.Popen([os.environ["PROGRAM"], *args], text=True, bufsize=1,
+    def __init__(self, members, *options):
+        self.process = subprocess.Popen(command(*options, members=members), text=True, bufsize=1,
                                         stdin=subprocess.PIPE, stdout=subprocess.PIPE,
                                         stderr=open("log", "w"))
         self.sent = []
@@ -75,7 +77,7 @@ class TableService(Service):
     """Sends each grab as a row of a table, and returns its answer as JSON would have it."""
 
     def __init__(self, members, edges):
-        super().__init__("--table", members)
+        super().__init__(members, "--table")
         print("grab", *edges, sep=",", file=self.process.stdin)
         self.answers = csv.DictReader(self.process.stdout)
 

@@ -1,28 +1,22 @@
 #!/usr/bin/env python3
-"""Compares the built program, $PROGRAM, with a slow model that uses exact fractions."""
+"""Compares the fits of the built program, $PROGRAM, with those of the exact model."""
 import json
 import math
-import os
 import random
-import subprocess
 from fractions import Fraction
 
-from model import (best_fit, dot, largest_remainder, most_alike, normalized, part_above_fit,
-                   part_out_of_reach, too_alike)
+from support.exact_model import (best_fit, dot, largest_remainder, most_alike, normalized, part_above_fit,
+                                 part_out_of_reach, too_alike)
+from support.program import grab_line, output_lines, write_members
 
 rng = random.Random(1)
 
 
-def run(curves, grabs):
+def unmix(curves, grabs):
     # Edges with 17 digits show that C and Stet read a number in the same way.
     edges = sorted(rng.uniform(-5, 2000) for _ in range(len(curves[0]) + 1))
-    with open("members.txt", "w") as file:
-        print("edges", *edges, file=file)
-        for i, curve in enumerate(curves):
-            print(f"em{i}", *curve, file=file)
-    lines = "".join(json.dumps({"grab": "G", "edges": edges, "amounts": grab}) + "\n" for grab in grabs)
-    output = subprocess.check_output([os.environ["PROGRAM"], "members.txt"], input=lines, text=True)
-    answers = [json.loads(line) for line in output.splitlines()]
+    write_members(edges, curves)
+    answers = [json.loads(line) for line in output_lines("".join(grab_line(edges, grab) for grab in grabs))]
     assert len(answers) == len(grabs)
 
     # Whatever the fit is, an answer can't hide what no end member could explain.
@@ -43,7 +37,7 @@ def check(curves):
 
 def compare(curves, grabs):
     scaled_curves = [normalized(curve) for curve in curves]
-    for grab, answer in zip(grabs, run(curves, grabs)):
+    for grab, answer in zip(grabs, unmix(curves, grabs)):
         squared, weights = best_fit(scaled_curves, normalized(grab))
         unexplained = part_above_fit(scaled_curves, normalized(grab), weights)
         context = (curves, grab, answer)
@@ -94,7 +88,7 @@ def trace_mix(curves, fraction):
     return [float(dot(parts, row)) for row in zip(*map(normalized, curves))], largest_remainder(parts)
 
 
-[answer] = run([[50, 50], [50.501, 49.499]], [[50.000004008, 49.999995992]])
+[answer] = unmix([[50, 50], [50.501, 49.499]], [[50.000004008, 49.999995992]])
 assert answer["ppm"] == {"em0": 999_992, "em1": 8}, answer
 
 # One part per million is found, even of an end member that's as like the others as it may be. So is
@@ -104,7 +98,7 @@ for draw in [distinct_curves, alike_curves]:
         for members in [2, 3, 4]:
             curves = draw(members, bins)
             grabs, expected = zip(*(trace_mix(curves, fraction) for fraction in [0, 3e-5, 0.49995, 0.50005] * 20))
-            for grab, shares, answer in zip(grabs, expected, run(curves, grabs)):
+            for grab, shares, answer in zip(grabs, expected, unmix(curves, grabs)):
                 assert list(answer["ppm"].values()) == shares, (curves, grab, shares, answer)
                 assert answer["residual"] < 1e-14, (curves, grab, answer)
 
