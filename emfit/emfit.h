@@ -58,7 +58,14 @@ emfit_status emfit_find_too_alike(const emfit_set *set, size_t *member);
 /* Scales the amounts to sum to one, and finds the nonnegative weights whose mix of the curves is
  * closest to them. Writes those weights, scaled to sum to one, to proportions, which needs room for
  * each member. *residual is the Euclidean distance between the mix and the scaled amounts, and
- * *unexplained is the part of those amounts that lies above the mix, from 0 to 1. */
+ * *unexplained is the part of those amounts that lies above the mix, from 0 to 1.
+ *
+ * Returns EMFIT_NO_OVERLAP, and no fit, in two cases:
+ * - The best fit gives no member any weight. Either no curve has grains in a bin where the amounts
+ *   do, or the overlap is so small that it's lost in rounding.
+ * - The fit never settles, and the overlap is so small that its rounding errors are below DBL_MIN,
+ *   where they can't be told from a gain.
+ * A fit that never settles with a larger overlap returns EMFIT_NOT_CONVERGED. */
 emfit_status emfit_fit(const emfit_set *set, const double *amounts, size_t count,
                        double *proportions, double *residual, double *unexplained);
 

@@ -46,7 +46,10 @@ static void eliminate(workspace *w, size_t upper, size_t lower, size_t column) {
   CELL(w, lower, column) = 0;
 }
 
-/* Returns how much of what the mix leaves unexplained this member would explain. */
+/* The rows below the mix's hold what the mix can't match: of the target, and of each other curve.
+ * Returns how far that part of the target reaches in the direction of that part of this member's
+ * curve. The larger it is, the more the member would shorten the residual. If it's negative, the
+ * member could only help with a negative weight. */
 static double gain_from(const workspace *w, size_t member) {
   double squares = 0, overlap = 0, length;
   size_t row;
@@ -56,7 +59,9 @@ static double gain_from(const workspace *w, size_t member) {
     overlap += CELL(w, row, member) * TARGET(w, row);
   }
   length = sqrt(squares);
-  return length > w->noise ? overlap / length : 0; /* The mix can already make a shorter one. */
+
+  /* If only rounding is left of the curve, it's a weighted sum of the mix's, and adds nothing. */
+  return length > w->noise ? overlap / length : 0;
 }
 
 /* Returns the largest gain that may be only rounding, given an empty mix. That's in proportion to
