@@ -37,8 +37,6 @@ fn find_open_ended(headings: [List<u8>]) -> List<Size> {
 
   var columns = List<Size>()
   for column, heading in headings {
-    invariant has_every_open_ended(columns, headings[..column])
-
     if column > 0 and is_open_ended(heading) { columns.push(column) }
   }
 

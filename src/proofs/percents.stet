@@ -41,6 +41,7 @@ proof fn steps_are_rounded(steps: [Int], ppm: [Int], places: Int) {
     if range_list(0, ppm.size).first_where(at => steps[at] > nearest[at]) is some(above) {
       // One is above its nearest, so none is below.
       prove every at in 0..ppm.size { nearest[at] <= steps[at] } by {
+        // The prover can do without this, but it's the reason why.
         errs_one_way(steps, ppm, step, above, at)
       }
 
