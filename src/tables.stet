@@ -43,12 +43,9 @@ pub fn Table.answer(edit self, unmixer: Unmixer, line_number: Int, line: [u8]) -
   claim before Header.kind_of(by, read) { identical(by, old @header) and read == line }
 
   // Only the header's own rows are read by it, and any other line is refused.
-  spec is_own_row = (old @header).kind_of(line) is :row and (old @different_line) is none
-  claim if is_own_row {
-    grab_in.calls.size == 1 and (grab_in failed _ or Unmixer.unmix called)
-  } else {
-    grab_in never called and result is :refused(_)
-  }
+  claim (grab_in called) == (Header.kind_of returned :row and (old @different_line) is none)
+  claim grab_in.calls.size <= 1 and (grab_in called or result is :refused(_))
+  claim grab_in never called or grab_in failed _ or Unmixer.unmix called
 
   // A row that can't be read is refused. Any other has the status that its own grab earned.
   claim before grab_in(by, read) { identical(by, old @header) and read == line }
